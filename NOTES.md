@@ -1,0 +1,18 @@
+# Notes
+
+## Open questions about the spec
+- **Are squares that meet only at a corner joined?** The spec doesn't say, and either answer makes
+  some figures look closed when they're open. So the case is ruled out: no figure has such a corner,
+  and a move that would make one is refused.
+- **What are pins and beads?** Here a pin is a square of clay that can't be lifted, and a bead is an
+  empty square that can't be covered. Neither ever moves, so a hole has to keep hold of its bead.
+- **How far may a square travel?** Here it's lifted from any edge and placed on any edge, even that
+  of another piece. So the total amount of clay is fixed, but one piece's share isn't.
+
+## Rules that must always hold
+1. The amount of clay never changes, counting the square in my hand.
+2. No lift or placement splits, joins, opens or closes anything.
+3. Pins and beads stay where they are.
+4. The squares that are marked are exactly those that I can move.
+5. A pair is called impossible only for a difference that I'm shown, and that no moves could mend.
+6. Every other pair can be solved by legal moves, whatever I've done to it so far.
