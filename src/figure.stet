@@ -1,0 +1,58 @@
+// The board, and what lies on it. Everything beyond the board's edge is air.
+
+pub const width = 17
+pub const height = 13
+pub const square_count = width * height
+
+pub type Column = Int where 0 <= it < width
+pub type Row = Int where 0 <= it < height
+pub data Square { column: Column, row: Row }
+
+// Every square of the board, in reading order.
+pub const squares: List<Square> =
+  List.filled_by(square_count, index => Square { column: index % width, row: index / width })
+
+// Returns none if the place is off the board.
+pub fn Square.at(column: Int, row: Int) -> Square? {
+  Square { column: try Column.of(column), row: try Row.of(row) }
+}
+
+// The square's position in `squares`.
+pub fn Square.index(self) -> Int { @row * width + @column }
+
+// A pin holds a square of clay down, and a bead keeps a square of air open.
+pub table Cell | symbol: Char | is_clay: Bool | is_fixed: Bool {
+  air          | '.'          | false         | false
+  clay         | '#'          | true          | false
+  pin          | '+'          | true          | true
+  bead         | 'o'          | false         | true
+}
+
+pub data Figure { cells: [Cell; square_count] }
+
+// Reads rows of the cells' symbols, and centers them on the board. Returns none if the rows differ
+// in length, don't fit or have another symbol.
+pub fn Figure.parse(rows: [Str]) -> Figure? {
+  columns = (try rows.first()).size
+  if columns > width or rows.size > height or rows.any(row => row.size != columns) { return none }
+
+  var figure = Figure { cells: [:air; square_count] }
+  for row, symbols in rows {
+    for column, symbol in symbols.bytes {
+      square = try Square.at(column + (width - columns) / 2, row + (height - rows.size) / 2)
+      figure.cells[square.index()] = try Cell.all.first_where(cell => cell.symbol == Char(symbol))
+    }
+  }
+
+  figure
+}
+
+pub fn Figure.at(self, square: Square) -> Cell { @cells[square.index()] }
+
+// This takes any place, on the board or off it.
+pub fn Figure.has_clay(self, column: Int, row: Int) -> Bool {
+  0 <= column < width and 0 <= row < height and @cells[row * width + column].is_clay
+}
+
+// The number of squares of clay, including those that are pinned.
+pub fn Figure.amount(self) -> Int { @cells.count(cell => cell.is_clay) }
