@@ -56,3 +56,34 @@ pub fn Figure.has_clay(self, column: Int, row: Int) -> Bool {
 
 // The number of squares of clay, including those that are pinned.
 pub fn Figure.amount(self) -> Int { @cells.count(cell => cell.is_clay) }
+
+// Returns the figure with this square's clay taken away, or with clay put there if it had none.
+// This follows no rules. Legal moves are in clay.stet.
+pub fn Figure.flipped(self, square: Square) -> Figure {
+  var cells = @cells
+  cells[square.index()] = if @at(square).is_clay { :air } else { :clay }
+  Figure { cells }
+}
+
+// Whether the four squares from this one down and to the right look like a checkerboard.
+pub fn Figure.is_pinched_at(self, column: Column, row: Row) -> Bool {
+  here = @has_clay(column, row)
+  @has_clay(column + 1, row + 1) == here
+    and @has_clay(column + 1, row) != here
+    and @has_clay(column, row + 1) != here
+}
+
+// Whether any clay meets only at a corner, where nobody could say if it's joined or has a gap.
+pub fn Figure.is_pinched(self) -> Bool {
+  claim result == any column in 0..width {
+    any row in 0..height { @is_pinched_at(column, row) }
+  }
+
+  for column in 0..width {
+    for row in 0..height {
+      if @is_pinched_at(column, row) { return true }
+    }
+  }
+
+  false
+}
