@@ -1,0 +1,192 @@
+// The proof that a legal move never splits, joins, opens or closes anything. Nothing here runs.
+//
+// The rule in clay.stet looks at just eight squares. The claims here are about walks of any length
+// over the endless plane, through clay and through air alike, so they cover pieces, holes and the
+// outside at once.
+import ./clay { Clay }
+import ./figure { Figure, Square, height, width }
+
+pub spec data Place { column: Int, row: Int }
+pub spec data Steps { count: Int }
+
+pub spec fn place_of(square: Square) -> Place { Place { column: square.column, row: square.row } }
+
+pub spec fn Place.shifted(self, right: Int, down: Int) -> Place {
+  Place { column: @column + right, row: @row + down }
+}
+
+pub spec fn is_clay(figure: Figure, place: Place) -> Bool {
+  0 <= place.column < width
+    and 0 <= place.row < height
+    and figure.cells[place.row * width + place.column].is_clay
+}
+
+// Whether the places share a side, and are both clay or both air.
+pub spec fn is_step(figure: Figure, from: Place, to: Place) -> Bool {
+  (from.column - to.column).abs() + (from.row - to.row).abs() == 1
+    and is_clay(figure, from) == is_clay(figure, to)
+}
+
+pub spec fn is_within(figure: Figure, from: Place, to: Place, steps: Int) -> Bool {
+  decreases steps
+
+  if from == to { return true }
+  if steps <= 0 { return false }
+
+  (north, east, south, west) =
+    (to.shifted(0, -1), to.shifted(1, 0), to.shifted(0, 1), to.shifted(-1, 0))
+  (is_step(figure, north, to) and is_within(figure, from, north, steps - 1))
+    or (is_step(figure, east, to) and is_within(figure, from, east, steps - 1))
+    or (is_step(figure, south, to) and is_within(figure, from, south, steps - 1))
+    or (is_step(figure, west, to) and is_within(figure, from, west, steps - 1))
+}
+
+// Whether the places are in the same piece, in the same hole, or both outside.
+pub spec fn are_joined(figure: Figure, from: Place, to: Place) -> Bool {
+  any steps: Steps {
+    steps.count >= 0 and is_within(figure, from, to, steps.count)
+  }
+}
+
+// Any two other places are joined after a move exactly if they were before it.
+pub proof fn nothing_splits_or_joins(clay: Clay, square: Square, from: Place, to: Place) {
+  require clay.can_move(square), from != place_of(square), to != place_of(square)
+  claim are_joined(clay.moved(square).figure, from, to) == are_joined(clay.figure, from, to)
+
+  after = clay.moved(square)
+  stays_joined(clay, square, from, to)
+  stays_joined(after, square, from, to)
+}
+
+// The square is joined to a neighbor both before and after a move, so it's never a whole piece or
+// a whole hole.
+pub proof fn nothing_appears_or_vanishes(clay: Clay, square: Square) {
+  require clay.can_move(square)
+  claim has_company(clay.figure, place_of(square))
+  claim has_company(clay.moved(square).figure, place_of(square))
+}
+
+pub spec fn has_company(figure: Figure, place: Place) -> Bool {
+  is_step(figure, place, place.shifted(0, -1))
+    or is_step(figure, place, place.shifted(1, 0))
+    or is_step(figure, place, place.shifted(0, 1))
+    or is_step(figure, place, place.shifted(-1, 0))
+}
+
+proof fn stays_joined(clay: Clay, square: Square, from: Place, to: Place) {
+  require clay.can_move(square), from != place_of(square), to != place_of(square)
+  claim if are_joined(clay.figure, from, to) { are_joined(clay.figure.flipped(square), from, to) }
+
+  prove every steps: Steps {
+    if is_within(clay.figure, from, to, steps.count) {
+      are_joined(clay.figure.flipped(square), from, to)
+    }
+  } by {
+    reroute(clay, square, from, to, steps.count)
+  }
+}
+
+// A walk that crossed the square can go around it. If it ended on the square, it can still reach
+// each neighbor that it could have gone on to.
+proof fn reroute(clay: Clay, square: Square, from: Place, to: Place, steps: Int) {
+  require clay.can_move(square), from != place_of(square), is_within(clay.figure, from, to, steps)
+  claim if to != place_of(square) { are_joined(clay.figure.flipped(square), from, to) }
+  claim if to == place_of(square) {
+    every next: Place {
+      if is_step(clay.figure, to, next) { are_joined(clay.figure.flipped(square), from, next) }
+    }
+  }
+
+  decreases steps
+
+  after = clay.figure.flipped(square)
+  if from == to {
+    joined_by(after, from, to, Steps { count: 0 })
+    return
+  }
+
+  last = last_step(clay.figure, from, to, steps)
+  reroute(clay, square, from, last, steps - 1)
+  if to == place_of(square) {
+    prove every next: Place {
+      if is_step(clay.figure, to, next) { are_joined(after, from, next) }
+    } by {
+      go_around(clay, square, from, last, next)
+    }
+  } else if last != place_of(square) {
+    others_stay(clay.figure, square, last)
+    others_stay(clay.figure, square, to)
+    extend(after, from, last, to)
+  }
+}
+
+// Where a walk was just before its end.
+spec fn last_step(figure: Figure, from: Place, to: Place, steps: Int) -> Place {
+  claim if from != to and is_within(figure, from, to, steps) {
+    steps > 0 and is_step(figure, result, to) and is_within(figure, from, result, steps - 1)
+  }
+
+  (north, east, south) = (to.shifted(0, -1), to.shifted(1, 0), to.shifted(0, 1))
+  if is_step(figure, north, to) and is_within(figure, from, north, steps - 1) { return north }
+  if is_step(figure, east, to) and is_within(figure, from, east, steps - 1) { return east }
+  if is_step(figure, south, to) and is_within(figure, from, south, steps - 1) { return south }
+  to.shifted(-1, 0)
+}
+
+// Two neighbors that were joined through the square are still joined by the ring around it.
+proof fn go_around(clay: Clay, square: Square, from: Place, entry: Place, exit: Place) {
+  require clay.can_move(square)
+  require is_step(clay.figure, entry, place_of(square)),
+    is_step(clay.figure, place_of(square), exit)
+  require are_joined(clay.figure.flipped(square), from, entry)
+  claim are_joined(clay.figure.flipped(square), from, exit)
+
+  center = place_of(square)
+  link(clay.figure, square, from, center.shifted(0, -1), center.shifted(1, -1))
+  link(clay.figure, square, from, center.shifted(1, -1), center.shifted(1, 0))
+  link(clay.figure, square, from, center.shifted(1, 0), center.shifted(1, 1))
+  link(clay.figure, square, from, center.shifted(1, 1), center.shifted(0, 1))
+  link(clay.figure, square, from, center.shifted(0, 1), center.shifted(-1, 1))
+  link(clay.figure, square, from, center.shifted(-1, 1), center.shifted(-1, 0))
+  link(clay.figure, square, from, center.shifted(-1, 0), center.shifted(-1, -1))
+  link(clay.figure, square, from, center.shifted(-1, -1), center.shifted(0, -1))
+}
+
+// A step that doesn't use the square still works both ways once the square is flipped.
+proof fn link(figure: Figure, square: Square, from: Place, one: Place, other: Place) {
+  require one != place_of(square), other != place_of(square)
+  claim if is_step(figure, one, other) {
+    are_joined(figure.flipped(square), from, one) == are_joined(figure.flipped(square), from, other)
+  }
+
+  others_stay(figure, square, one)
+  others_stay(figure, square, other)
+  extend(figure.flipped(square), from, one, other)
+  extend(figure.flipped(square), from, other, one)
+}
+
+proof fn others_stay(figure: Figure, square: Square, place: Place) {
+  require place != place_of(square)
+  claim is_clay(figure.flipped(square), place) == is_clay(figure, place)
+}
+
+proof fn extend(figure: Figure, from: Place, last: Place, to: Place) {
+  claim if are_joined(figure, from, last) and is_step(figure, last, to) {
+    are_joined(figure, from, to)
+  }
+
+  prove every steps: Steps {
+    if steps.count >= 0
+        and is_within(figure, from, last, steps.count)
+        and is_step(figure, last, to) {
+      are_joined(figure, from, to)
+    }
+  } by {
+    joined_by(figure, from, to, Steps { count: steps.count + 1 })
+  }
+}
+
+proof fn joined_by(figure: Figure, from: Place, to: Place, steps: Steps) {
+  require steps.count >= 0, is_within(figure, from, to, steps.count)
+  claim are_joined(figure, from, to)
+}
