@@ -20,6 +20,13 @@ pub fn Square.at(column: Int, row: Int) -> Square? {
 // The square's position in `squares`.
 pub fn Square.index(self) -> Int { @row * width + @column }
 
+// The squares of the board that share a side with this one.
+pub fn Square.neighbors(self) -> List<Square> {
+  [(0, -1), (1, 0), (0, 1), (-1, 0)].filter_map(
+    ((right, down)) => Square.at(@column + right, @row + down)
+  )
+}
+
 // A pin holds a square of clay down, and a bead keeps a square of air open.
 pub table Cell | symbol: Char | is_clay: Bool | is_fixed: Bool {
   air          | '.'          | false         | false
