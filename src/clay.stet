@@ -1,5 +1,5 @@
 // The rules for moving clay. A Clay can only be changed by a legal move.
-import ./figure { Figure, Square, height, width }
+import ./figure { Figure, Square, height, squares, width }
 
 // A figure, and the player's hand, which has room for one square.
 pub type Clay { pub readonly figure: Figure, pub readonly is_holding: Bool }
@@ -48,6 +48,8 @@ pub fn Clay.can_move(self, square: Square) -> Bool {
   cell = @figure.at(square)
   not cell.is_fixed and cell.is_clay != @is_holding and is_on_plain_edge(@figure, square)
 }
+
+pub fn Clay.safe_squares(self) -> List<Square> { squares.filter(square => @can_move(square)) }
 
 // Lifts the square, or places the one that's in the hand there.
 pub fn Clay.moved(self, square: Square) -> Clay {

@@ -40,8 +40,7 @@ test "no legal moves change any count" (seed: u32) {
   var rng = random.new(seed), clay = drawn_clay(crowded)
   start = clay.figure
   for _ in 0..400 {
-    square =
-      rng.choice(squares.filter(square => clay.can_move(square))) else panic("it can go back")
+    square = rng.choice(clay.safe_squares()) else panic("it can go back")
     clay = clay.moved(square)
     expect find(start, clay.figure) is none and find(clay.figure, start) is none
   }

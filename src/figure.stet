@@ -20,6 +20,11 @@ pub fn Square.at(column: Int, row: Int) -> Square? {
 // The square's position in `squares`.
 pub fn Square.index(self) -> Int { @row * width + @column }
 
+// The number of steps between two squares, along rows and columns.
+pub fn Square.distance_to(self, other: Square) -> Int {
+  (@column - other.column).abs() + (@row - other.row).abs()
+}
+
 // The squares of the board that share a side with this one.
 pub fn Square.neighbors(self) -> List<Square> {
   [(0, -1), (1, 0), (0, 1), (-1, 0)].filter_map(

@@ -1,0 +1,80 @@
+// Routes of legal moves. A route can only be made by walking away from its goal, so whatever makes
+// or improves one needn't be trusted.
+import ./clay { Clay }
+import ./figure { Square, squares }
+
+// Each step is one lift or one placement. The last in the list is the next to take.
+pub type Route {
+  pub readonly here: Clay,
+  pub readonly goal: Clay,
+  pub readonly steps: List<Square>,
+}
+  claim leads(@here, @steps, @goal)
+
+pub spec fn leads(from: Clay, steps: [Square], to: Clay) -> Bool {
+  next = steps.last() else return from == to
+  from.can_move(next) and leads(from.moved(next), steps[..steps.size - 1], to)
+}
+
+// A route that's already at its goal.
+pub fn Route.at(goal: Clay) -> Route {
+  claim result.here == goal and result.goal == goal and result.steps.is_empty()
+
+  Route { here: goal, goal, steps: [] }
+}
+
+pub fn Route.next(self) -> Square? {
+  claim result == @steps.last()
+  claim if result is some(square) { @here.can_move(square) }
+
+  @steps.last()
+}
+
+// A lift and its placement are one move, which is counted once both are made.
+pub fn Route.move_count(self) -> Int { @steps.size / 2 }
+
+// Takes any legal step. If it's not the route's own, the route now begins by taking it back.
+pub fn Route.step(edit self, square: Square) {
+  require @here.can_move(square)
+  claim @here == (old @here).moved(square) and @goal == old @goal
+  claim @steps.size == (old @steps).size + if (old @steps).last() == square { -1 } else { 1 }
+
+  if @steps.last() == square { _ = @steps.pop() } else { @steps.push(square) }
+  @here = @here.moved(square)
+}
+
+// Returns a route between the same ends that goes straight to the latest point that it can, and
+// follows this one from there. It's never longer, but it may not be the shortest.
+pub fn Route.shortened(self) -> Route {
+  claim result.here == @here and result.goal == @goal
+
+  var ending = Route.at(@goal)
+  for square in @steps {
+    invariant ending.goal == @goal
+
+    if ending.walked_straight_to(@here) is some(shorter) { return shorter }
+    ending.step(square)
+  }
+
+  self
+}
+
+// Moves each square that differs just once, taking the nearest first so that hints don't jump
+// about. Returns none if that gets stuck.
+fn Route.walked_straight_to(self, wanted: Clay) -> Route? {
+  claim if result is some(route) { route.here == wanted and route.goal == @goal }
+
+  var route = self
+  var left = squares.filter(square => @here.figure.at(square) != wanted.figure.at(square))
+  while route.here != wanted {
+    invariant route.goal == @goal
+
+    last = route.next() else squares[0]
+    square =
+      try left.filter(each => route.here.can_move(each)).min_by(each => each.distance_to(last))
+    route.step(square)
+    left.retain(each => each != square)
+  }
+
+  route
+}
