@@ -2,7 +2,7 @@
 //
 // Each is a kind of region, of which one figure has more than the other. So a difference can always
 // be shown, by lighting those regions up and numbering them.
-import ./figure { Figure, Square, squares }
+import ./figure { Figure, Square }
 import ./regions { RegionId, Survey }
 
 // What to count. A square here is a pin's or a bead's.
@@ -56,11 +56,11 @@ pub fn find(start: Figure, target: Figure) -> Feature? {
 // Lists all that's worth counting in this figure, with the plainest first.
 fn features(figure: Figure, survey: Survey) -> List<Feature> {
   var found: List<Feature> = [:pieces, :holes, :islands]
-  fixed = squares.filter(square => figure.at(square).is_fixed)
-  for square in fixed { found.push(:walls_around(square)) }
-  for index, one in fixed {
-    for other in fixed[index + 1..] {
-      if figure.at(one) == figure.at(other) { found.push(:homes_of(one, other)) }
+  landmarks = figure.landmarks()
+  for (square, _) in landmarks { found.push(:walls_around(square)) }
+  for index, (one, kind) in landmarks {
+    for (other, other_kind) in landmarks[index + 1..] {
+      if kind == other_kind { found.push(:homes_of(one, other)) }
     }
   }
 

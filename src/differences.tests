@@ -1,6 +1,7 @@
 import random
 import ./clay { Clay }
 import ./drawings { drawn_clay, drawn_figure, square_in }
+import ./figure { squares }
 
 fn between(start: Str, target: Str) -> Feature? { find(drawn_figure(start), drawn_figure(target)) }
 

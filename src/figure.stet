@@ -69,6 +69,11 @@ pub fn Figure.has_clay(self, column: Int, row: Int) -> Bool {
 // The number of squares of clay, including those that are pinned.
 pub fn Figure.amount(self) -> Int { @cells.count(cell => cell.is_clay) }
 
+// The pins and beads, in reading order.
+pub fn Figure.landmarks(self) -> List<(Square, Cell)> {
+  squares.map(square => (square, @at(square))).filter(((_, cell)) => cell.is_fixed)
+}
+
 // Returns the figure with this square's clay taken away, or with clay put there if it had none.
 // This follows no rules. Legal moves are in clay.stet.
 pub fn Figure.flipped(self, square: Square) -> Figure {
