@@ -35,7 +35,9 @@ pub fn Puzzle.impossible(title: Str, start: Clay, target: Clay) -> Puzzle? {
   Puzzle { title, start, target, answer: :impossible(feature) }
 }
 
-// The number of moves in the route that the puzzle came with. A player may find a shorter one.
-pub fn Puzzle.par(self) -> Int? {
-  if @answer is :solvable(route) { route.move_count() } else { none }
+pub fn Puzzle.route(self) -> Route? {
+  if @answer is :solvable(route) { route } else { none }
 }
+
+// The number of moves in the route that the puzzle came with. A player may find a shorter one.
+pub fn Puzzle.par(self) -> Int? { @route().map(route => route.move_count()) }

@@ -1,0 +1,107 @@
+// The player's progress on one puzzle. This module knows nothing about the screen.
+import ./clay { Clay }
+import ./differences { Feature }
+import ./figure { Square }
+import ./puzzle { Puzzle }
+import ./refusals
+import ./routes { Route }
+
+pub const max_stars = 3
+
+pub type Hint = move(Square) | compare(Feature)
+
+pub type Game {
+  pub readonly puzzle: Puzzle,
+  // The way back to the start.
+  pub readonly trail: Route,
+  // The way on to the target, if there is one.
+  plan: Route?,
+  // The difference, once the player has called the pair out.
+  pub readonly called_out: Feature? = none,
+  // Whether the player has had a hint or made a wrong call. Starting over doesn't undo that.
+  pub readonly was_helped: Bool = false,
+  pub readonly best_stars: Int = 0,
+}
+  // The clay got where it is by legal moves, and there's as much of it as there was at the start.
+  claim @trail.goal == @puzzle.start
+  claim @trail.here.amount() == @puzzle.start.amount()
+
+  // Whatever the player has done, a pair that was solvable still is.
+  claim (@plan is not none) == (@puzzle.answer is :solvable(_))
+  claim if @plan is some(route) { route.here == @trail.here and route.goal == @puzzle.target }
+
+  // A pair is only called out for its puzzle's own difference.
+  claim if @called_out is some(feature) { @puzzle.answer == :impossible(feature) }
+
+pub fn Game.new(puzzle: Puzzle) -> Game {
+  Game { puzzle, trail: Route.at(puzzle.start), plan: puzzle.route() }
+}
+
+pub fn Game.clay(self) -> Clay { @trail.here }
+
+pub fn Game.is_matched(self) -> Bool { @trail.here == @puzzle.target }
+
+pub fn Game.is_over(self) -> Bool { @is_matched() or @called_out is not none }
+
+// One star is for finishing, one for needing no help, and one for taking no more moves than par.
+pub fn Game.stars(self) -> Int {
+  if not @is_over() { return 0 }
+  is_over_par = @puzzle.par() is some(par) and @trail.move_count() > par
+  max_stars - Int(@was_helped) - Int(is_over_par)
+}
+
+// Lifts or places at this square, or fails with the reason why not.
+pub fn Game.move(edit self, square: Square) {
+  claim succeeds == (old self).clay().can_move(square)
+  claim if succeeds {
+    @clay() == (old self).clay().moved(square)
+  } else {
+    @clay() == (old self).clay()
+  }
+
+  if not @trail.here.can_move(square) { fail refusals.explain(@trail.here, square) }
+  @step(square)
+}
+
+// Takes back the last lift or placement, and returns its square.
+pub fn Game.undo(edit self) -> Square? {
+  square = try @trail.next()
+  @step(square)
+  square
+}
+
+fn Game.step(edit self, square: Square) {
+  proved require @trail.here.can_move(square)
+
+  @trail.step(square)
+  if edit @plan is some(route) { route.step(square) }
+  @best_stars = max(@best_stars, @stars())
+}
+
+pub fn Game.start_over(edit self) {
+  self = Game { ..Game.new(@puzzle), was_helped: @was_helped, best_stars: @best_stars }
+}
+
+// The player says that the pair is impossible.
+pub fn Game.call_out(edit self) {
+  claim (@called_out is not none) == (@puzzle.answer is :impossible(_))
+
+  match @puzzle.answer {
+    :solvable(_) => @was_helped = true
+    :impossible(feature) => @called_out = feature
+  }
+
+  @best_stars = max(@best_stars, @stars())
+}
+
+pub fn Game.hint(edit self) -> Hint {
+  require not @is_matched()
+  claim if result is :move(square) { @clay().can_move(square) }
+
+  @was_helped = true
+  if @puzzle.answer is :impossible(feature) { return :compare(feature) }
+
+  route = (@plan else panic("a solvable pair has a plan")).shortened()
+  @plan = route
+  :move(route.next() else panic("the clay isn't at its target yet"))
+}

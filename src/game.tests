@@ -1,0 +1,101 @@
+import random
+import ./drawings { square_in }
+import ./levels { Level }
+
+fn game_of(level: Level) -> Game {
+  Game.new(level.puzzle() else panic("the level has a mistake"))
+}
+
+fn drawn_game(drawing: Str, moves: Str) -> Game {
+  game_of(Level { start_name: "A", target_name: "B", tip: "", drawing, moves })
+}
+
+// Three squares, which have to move one to the right.
+fn slide() -> Game { drawn_game("###. .###", "g7>j7") }
+
+fn at(column: Int, row: Int = 0) -> Square { square_in("###.", column, row) }
+
+fn Game.play(edit self, squares: [Square]) {
+  for square in squares { @move(square) }
+}
+
+test "matching the target within par earns three stars" {
+  var game = slide()
+  game.move(at(0))
+  expect not game.is_over() and game.stars() == 0
+  game.move(at(3))
+  expect game.is_matched() and game.stars() == 3 and game.best_stars == 3
+}
+
+test "a move over par costs a star, and the best result is kept" {
+  var game = slide()
+  game.play([at(0), at(1, 1)])
+  game.start_over()
+  expect game.clay() == game.puzzle.start and game.trail.move_count() == 0
+
+  game.play([at(2), at(-1), at(1), at(-2), at(-2), at(1), at(-1), at(2), at(0), at(3)])
+  expect game.trail.move_count() == 1 and game.stars() == 3  // The detour was taken back.
+
+  game.start_over()
+  game.play([at(0), at(2, 1), at(1), at(2, -1), at(2, 1), at(1), at(2, -1), at(3)])
+  expect game.trail.move_count() == 4 and game.stars() == 2 and game.best_stars == 3
+}
+
+test "a refused move says why, and changes nothing" {
+  var game = slide()
+  expect game.move(at(1)) fails :splits
+  expect game.clay() == game.puzzle.start and game.undo() is none
+}
+
+test "undo takes back a placement, and then its lift" {
+  var game = slide()
+  game.play([at(0), at(1, 1)])
+  expect game.undo() == at(1, 1) and game.clay().is_holding
+  expect game.undo() == at(0) and game.clay() == game.puzzle.start
+}
+
+test "a wrong call costs a star, even after starting over" {
+  var game = slide()
+  game.call_out()
+  expect not game.is_over()
+  game.start_over()
+  game.play([at(0), at(3)])
+  expect game.stars() == 2
+}
+
+test "an impossible pair is won by calling it out" {
+  var game = drawn_game("###. #.##", "")
+  var hinted = copy game
+  game.call_out()
+  expect game.called_out == :pieces and game.stars() == 3 and game.best_stars == 3
+
+  expect hinted.hint() == :compare(:pieces)
+  hinted.call_out()
+  expect hinted.stars() == 2
+}
+
+fn Game.follow_hints(edit self) {
+  while not @is_over() {
+    match @hint() {
+      :move(square) => @move(square)
+      :compare(_) => @call_out()
+    }
+  }
+}
+
+test "hints finish each level within par" {
+  var game = game_of(levels.all[each(0..levels.all.size)])
+  game.follow_hints()
+  expect game.stars() == 2
+}
+
+test "hints finish a level after any wandering" (seed: u32, length: u8) {
+  var rng = random.new(seed)
+  var game = game_of(levels.all[rng.below(levels.all.size)])
+  for _ in 0..length {
+    game.move(rng.choice(game.clay().safe_squares()) else panic("one is safe"))
+  }
+
+  game.follow_hints()
+  expect game.is_matched() == (game.puzzle.par() is not none)
+}
