@@ -33,8 +33,8 @@ pub type Game {
   // A pair is only called out for its puzzle's own difference.
   claim if @called_out is some(feature) { @puzzle.answer == :impossible(feature) }
 
-pub fn Game.new(puzzle: Puzzle) -> Game {
-  Game { puzzle, trail: Route.at(puzzle.start), plan: puzzle.route() }
+pub fn Game.new(take puzzle: Puzzle) -> Game {
+  Game { trail: Route.at(puzzle.start), plan: puzzle.route(), puzzle }
 }
 
 pub fn Game.clay(self) -> Clay { @trail.here }

@@ -1,17 +1,133 @@
 // What the screen shows, and what each key does.
 import extra/term_ui as ui
-import extra/tui { Style }
-import ./app { App }
+import extra/tui { Frame, Run, Style }
+import ./app { App, Notice }
+import ./board
 import ./figure { squares }
+import ./game { Game }
 
+// A panel's border takes a cell on each side.
+const panel_columns = board.columns + 2
+const panel_rows = board.rows + 2
+const panel_gap = 2
+const screen_columns = 2 * panel_columns + panel_gap
+const screen_rows = panel_rows + 8
+
+const dim = Style { dim: true }
+const bold = Style { bold: true }
+const warning = Style { color: :red, bold: true }
+const success = Style { color: :green, bold: true }
+
+// This runs again after every key, so the state only changes inside a handler.
 pub fn show(edit app: App) {
-  ui.label("From Doughnut to Mug")
-  ui.canvas(
-    (edit frame) => for square in squares {
-      if app.figure.at(square).is_clay { frame.put(2 * square.column, square.row, "██", Style {}) }
+  ui.with_size((columns, rows) => {
+    if columns < screen_columns or rows < screen_rows {
+      ui.text("Make the terminal at least {screen_columns} by {screen_rows}, or press q to quit.")
+    } else {
+      handle_keys(edit app)
+      margin = ((columns - screen_columns) / 2, (rows - screen_rows) / 2)
+      ui.column(padding: margin, () => screen(app))
     }
-  )
+  })
 
-  if ui.is_pressed(:char('q'), help: "quit") { ui.quit() }
-  ui.key_help()
+  if is_typed('q') { ui.quit() }
+}
+
+fn is_typed(char: Char) -> Bool { ui.is_pressed(:char(char)) }
+
+fn handle_keys(edit app: App) {
+  if is_typed('r') { app.start_over() }
+  if app.game.is_over() { return }
+
+  if ui.is_pressed(:up) or is_typed('w') { app.move_cursor(0, -1) }
+  if ui.is_pressed(:left) or is_typed('a') { app.move_cursor(-1, 0) }
+  if ui.is_pressed(:down) or is_typed('s') { app.move_cursor(0, 1) }
+  if ui.is_pressed(:right) or is_typed('d') { app.move_cursor(1, 0) }
+  if ui.is_pressed(:tab) { app.jump() }
+  if ui.is_pressed(:enter) or is_typed(' ') { app.lift_or_place() }
+  if ui.is_pressed(:backspace) or is_typed('u') { app.undo() }
+}
+
+fn screen(app: App) {
+  ui.label(app.game.puzzle.title, style: bold)
+  ui.row(gap: panel_gap, () => boards(app))
+  legend()
+  status(app.game)
+  ui.column(height: :fixed(2), () => message(app))
+  key_rows(app.game)
+}
+
+fn boards(app: App) {
+  (clay, target) = (app.game.clay(), app.game.puzzle.target.figure)
+  if app.game.is_over() {
+    board_panel("Your clay", (edit frame) => board.draw_figure(edit frame, clay.figure))
+    board_panel("Target", (edit frame) => board.draw_figure(edit frame, target))
+  } else {
+    board_panel("Your clay", (edit frame) => board.draw_work(edit frame, clay, target, app.cursor))
+    board_panel("Target", (edit frame) => board.draw_target(edit frame, target, app.cursor))
+  }
+}
+
+fn board_panel(title: Str, draw: fn(edit Frame)) {
+  ui.panel(title, width: :fixed(panel_columns), height: :fixed(panel_rows), () => {
+    ui.canvas(draw: draw)
+  })
+}
+
+fn legend() {
+  entries = [
+    (board.safe_tile, "safe to move"),
+    (board.spare_tile, "spare"),
+    (board.wanted_tile, "wanted"),
+    (board.pin_tile, "pin"),
+    (board.bead_tile, "bead"),
+  ]
+  var runs = List<Run>()
+  for (tile, meaning) in entries {
+    runs.push(Run { text: tile.text, style: tile.style })
+    runs.push(Run { text: " {meaning}    ", style: dim })
+  }
+
+  ui.styled_text(runs, wraps: false)
+}
+
+fn status(game: Game) {
+  (clay, target) = (game.clay(), game.puzzle.target.figure)
+  wanted = squares.count(square => target.at(square).is_clay and not clay.figure.at(square).is_clay)
+  hand = if clay.is_holding { "full " } else { "empty" }
+  ui.label("Hand: {hand}    Moves: {game.trail.move_count()}    Left to fill: {wanted}")
+}
+
+fn message(app: App) {
+  if app.game.is_matched() {
+    ui.text("It matches!", style: success)
+  } else if app.notice is some(notice) {
+    ui.text(notice_text(notice), style: if notice is :refused(_) { warning } else { bold })
+  }
+}
+
+fn notice_text(notice: Notice) -> Text {
+  match notice {
+    :refused(refusal) => refusal.message
+    :nothing_to_undo => "There's nothing to undo."
+    :needs_detour => "No safe square gets you closer just now. Try a detour, or undo."
+  }
+}
+
+fn key_rows(game: Game) {
+  if game.is_over() { return key_row([("r", "play again"), ("q", "quit")]) }
+
+  verb = if game.clay().is_holding { "place" } else { "lift " }
+  key_row([("Arrows", "move"), ("Tab", "jump"), ("Space", verb), ("u", "undo"), ("r", "restart")])
+  key_row([("q", "quit")])
+}
+
+fn key_row(keys: [(Str, Str)]) {
+  var runs = List<Run>()
+  for (key, action) in keys {
+    runs.push(Run { text: key, style: bold })
+    runs.push(Run { text: " {action}   ", style: dim })
+  }
+
+  ui.styled_text(runs, wraps: false)
 }

@@ -1,11 +1,83 @@
 // A Session runs the view with no terminal.
+import ./figure { Square }
 
-// Returns the text on the screen after these keys are typed.
-fn screen_after(keys: Str) -> Text {
-  var app = App.new(), session = ui.Session.new((80, 24))
+const up = "\x1b[A"
+const down = "\x1b[B"
+const right = "\x1b[C"
+const left = "\x1b[D"
+
+// Tab and Space solve the first puzzle, in four moves.
+const solve_first = "\t \t \t \t \t \t \t \t "
+
+// Types the keys on a terminal that's just large enough, and returns the text on its screen.
+fn App.typed(edit self, keys: Str, size: (Int, Int) = (screen_columns, screen_rows)) -> Text {
+  var session = ui.Session.new(size)
   session.send_keys(keys)
-  frame = session.render((edit provider) => with ui.View = edit provider { show(edit app) })
-  frame.text()
+  session.render((edit provider) => with ui.View = edit provider { show(edit self) }).text()
 }
 
-test "the screen shows the doughnut" { expect screen_after("").contains("████      ████") }
+fn screen_after(keys: Str) -> Text {
+  var app = App.new()
+  app.typed(keys)
+}
+
+// The text of this square of the player's board.
+fn tile_text(screen: Str, square: Square) -> Text {
+  lines = screen.lines()
+  top = lines.find_where(line => line.contains("Your clay")) else panic("there's no board")
+  chars = lines[top + 1 + square.row].char_list()
+  "{chars[1 + 2 * square.column]}{chars[2 + 2 * square.column]}"
+}
+
+test "the whole screen fits in the size that it asks for" {
+  screen = screen_after("")
+  expect screen.contains("From Brick to Boot") and screen.contains("q quit")
+  expect screen.contains("Hand: empty    Moves: 0    Left to fill: 4") and not screen.contains("…")
+}
+
+test "a terminal that's too small says so, and nothing is moved unseen" {
+  var app = App.new()
+  size = each((screen_columns - 1, screen_rows), (screen_columns, screen_rows - 1))
+  expect app.typed(" ", size).contains("at least 74 by 23") and not app.game.clay().is_holding
+}
+
+test "the arrows and wasd move the cursor, which stops at the edge" {
+  var app = App.new()
+  _ = app.typed(up + up + down + left + left + right)
+  expect app.cursor == Square { column: 7, row: 5 }
+  _ = app.typed("wwsaad")
+  expect app.cursor == Square { column: 6, row: 4 }
+  _ = app.typed("a".repeat(20) + "s".repeat(20))
+  expect app.cursor == Square { column: 0, row: 12 }
+}
+
+test "Space lifts and places, and u and r take that back" {
+  expect screen_after(" ").contains("Hand: full     Moves: 0    Left to fill: 4")
+  expect screen_after(" waa\r").contains("Hand: empty    Moves: 1    Left to fill: 3")
+  expect screen_after(" waa u").contains("Hand: full     Moves: 0")
+  expect screen_after(" waa r").contains("Hand: empty    Moves: 0    Left to fill: 4")
+  expect screen_after("u").contains("nothing to undo")
+}
+
+test "a refusal is explained until the next key" {
+  expect screen_after("s ").contains("That would make a new hole.")
+  expect not screen_after("s s").contains("That would")
+}
+
+test "once the target is matched, the clay stays put" {
+  expect screen_after(solve_first).contains("It matches")
+  expect screen_after(solve_first + "\t u").contains("Moves: 4    Left to fill: 0")
+}
+
+type Key = north | south | east | west | tab | space | undo
+
+test "the squares that are marked are exactly those that Space moves" (keys: List<Key>) {
+  var app = App.new()
+  screen = app.typed(keys.map(key => ["w", "s", "d", "a", "\t", " ", "u"][Int(key)]).join(""))
+  for square in squares {
+    var tried = App { ..app, cursor: square }
+    if not app.game.is_over() { tried.lift_or_place() }
+    has_moved = tried.game.clay() != app.game.clay()
+    expect (tile_text(screen, square) is "::" | "[]") == has_moved
+  }
+}

@@ -1,0 +1,84 @@
+// Draws a board. Each square is two columns wide, so that it looks square.
+//
+// Clay is drawn in reverse video and each mark has its own text, so the game can be played without
+// colors.
+import extra/tui { Color, Frame, Style }
+import ./clay { Clay }
+import ./figure { Figure, Square, squares }
+
+pub const columns = 2 * figure.width
+pub const rows = figure.height
+
+pub data Tile { text: Text, style: Style }
+
+const terracotta: Color = :numbered(173)
+const sand: Color = :numbered(223)
+const umber: Color = :numbered(94)
+const steel: Color = :numbered(110)
+const turquoise: Color = :numbered(44)
+const green: Color = :numbered(77)
+const red: Color = :numbered(203)
+
+const safe_mark = "::"
+
+fn solid(text: Str, color: Color) -> Tile {
+  Tile { text, style: Style { color, background: :numbered(16), reverse: true } }
+}
+
+fn inked(text: Str, color: Color) -> Tile { Tile { text, style: Style { color, bold: true } } }
+
+pub const clay_tile = solid("  ", terracotta)
+pub const spare_tile = solid("  ", sand)
+pub const wanted_tile = Tile { text: "░░", style: Style { color: umber } }
+pub const safe_tile = solid(safe_mark, terracotta)
+pub const pin_tile = solid("><", steel)
+pub const bead_tile = inked("()", turquoise)
+const air_tile = Tile { text: "  ", style: Style {} }
+
+fn plain_tile(figure: Figure, square: Square) -> Tile {
+  match figure.at(square) {
+    :air => air_tile
+    :clay => clay_tile
+    :pin => pin_tile
+    :bead => bead_tile
+  }
+}
+
+// A square of the player's board, which shows how it differs from the target and if it can move.
+fn working_tile(clay: Clay, target: Figure, square: Square) -> Tile {
+  is_safe = clay.can_move(square)
+  match (clay.figure.at(square), target.at(square)) {
+    (:clay, :air) => if is_safe { solid(safe_mark, sand) } else { spare_tile }
+    (:clay, _) if is_safe => safe_tile
+    (:air, :clay) if is_safe => Tile {
+      text: safe_mark,
+      style: Style { color: sand, background: umber, bold: true },
+    }
+    (:air, :clay) => wanted_tile
+    (:air, _) if is_safe => Tile { text: safe_mark, style: Style { dim: true } }
+    else => plain_tile(clay.figure, square)
+  }
+}
+
+fn put(edit frame: Frame, square: Square, tile: Tile) {
+  frame.put(2 * square.column, square.row, tile.text, tile.style)
+}
+
+pub fn draw_figure(edit frame: Frame, figure: Figure) {
+  for square in squares { put(edit frame, square, plain_tile(figure, square)) }
+}
+
+pub fn draw_work(edit frame: Frame, clay: Clay, target: Figure, cursor: Square) {
+  for square in squares { put(edit frame, square, working_tile(clay, target, square)) }
+
+  // The cursor hides its square's mark, so it shows the same thing by its own shape and color.
+  (text, color) = if clay.can_move(cursor) { ("[]", green) } else { ("][", red) }
+  is_on_clay = clay.figure.at(cursor).is_clay
+  put(edit frame, cursor, if is_on_clay { solid(text, color) } else { inked(text, color) })
+}
+
+// The target has a faint copy of the cursor, to help the eye from one board to the other.
+pub fn draw_target(edit frame: Frame, target: Figure, cursor: Square) {
+  draw_figure(edit frame, target)
+  put(edit frame, cursor, Tile { ..plain_tile(target, cursor), text: "[]" })
+}
