@@ -1,12 +1,12 @@
 // The state of the interface, and what the player can do to it. This module knows nothing about
 // the screen.
 import ./figure { Square, height, width }
-import ./game { Game }
+import ./game { Game, Hint }
 import ./levels
 import ./refusals { Refusal }
 
 // What the last key has to say for itself.
-pub type Notice = refused(Refusal) | nothing_to_undo | needs_detour
+pub type Notice = refused(Refusal) | nothing_to_undo | needs_detour | hinted(Hint) | wrong_call
 
 pub data App {
   game: Game,
@@ -46,4 +46,15 @@ pub fn App.undo(edit self) {
 pub fn App.start_over(edit self) {
   @notice = none
   @game.start_over()
+}
+
+pub fn App.call_out(edit self) {
+  @game.call_out()
+  @notice = if @game.is_over() { none } else { :wrong_call }
+}
+
+pub fn App.hint(edit self) {
+  hint = @game.hint()
+  if hint is :move(square) { @cursor = square }
+  @notice = :hinted(hint)
 }

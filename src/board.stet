@@ -4,7 +4,9 @@
 // colors.
 import extra/tui { Color, Frame, Style }
 import ./clay { Clay }
+import ./differences { Feature }
 import ./figure { Figure, Square, squares }
+import ./regions { Survey }
 
 pub const columns = 2 * figure.width
 pub const rows = figure.height
@@ -18,8 +20,11 @@ const steel: Color = :numbered(110)
 const turquoise: Color = :numbered(44)
 const green: Color = :numbered(77)
 const red: Color = :numbered(203)
+const gray: Color = :numbered(244)
+const region_colors: List<Color> = [:numbered(220), :numbered(117), :numbered(213), :numbered(120)]
 
 const safe_mark = "::"
+pub const landmark_mark = "@"
 
 fn solid(text: Str, color: Color) -> Tile {
   Tile { text, style: Style { color, background: :numbered(16), reverse: true } }
@@ -81,4 +86,27 @@ pub fn draw_work(edit frame: Frame, clay: Clay, target: Figure, cursor: Square) 
 pub fn draw_target(edit frame: Frame, target: Figure, cursor: Square) {
   draw_figure(edit frame, target)
   put(edit frame, cursor, Tile { ..plain_tile(target, cursor), text: "[]" })
+}
+
+// Numbers the regions that count toward the feature, and grays the rest of the clay.
+pub fn draw_difference(edit frame: Frame, figure: Figure, feature: Feature) {
+  survey = Survey.of(figure)
+  counted = feature.regions(survey)
+  for square in squares {
+    var text = plain_tile(figure, square).text, color = gray
+    is_landmark = feature.landmarks().has(square)
+    if counted.find(survey.region_at(square)) is some(index) {
+      text = "{index + 1}".pad_start(2)
+      if is_landmark { text = "{landmark_mark}{index + 1}" }
+      color = region_colors[index % region_colors.size]
+    } else if is_landmark {
+      (text, color) = (landmark_mark.repeat(2), turquoise)
+    }
+
+    put(
+      edit frame,
+      square,
+      if figure.at(square).is_clay { solid(text, color) } else { inked(text, color) },
+    )
+  }
 }

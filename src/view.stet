@@ -3,7 +3,8 @@ import extra/term_ui as ui
 import extra/tui { Frame, Run, Style }
 import ./app { App, Notice }
 import ./board
-import ./figure { squares }
+import ./differences { Feature }
+import ./figure { Figure, squares }
 import ./game { Game }
 
 // A panel's border takes a cell on each side.
@@ -46,6 +47,8 @@ fn handle_keys(edit app: App) {
   if ui.is_pressed(:tab) { app.jump() }
   if ui.is_pressed(:enter) or is_typed(' ') { app.lift_or_place() }
   if ui.is_pressed(:backspace) or is_typed('u') { app.undo() }
+  if is_typed('h') { app.hint() }
+  if is_typed('!') { app.call_out() }
 }
 
 fn screen(app: App) {
@@ -59,7 +62,13 @@ fn screen(app: App) {
 
 fn boards(app: App) {
   (clay, target) = (app.game.clay(), app.game.puzzle.target.figure)
-  if app.game.is_over() {
+  if app.game.called_out is some(feature) {
+    board_panel(
+      "Your clay",
+      (edit frame) => board.draw_difference(edit frame, clay.figure, feature),
+    )
+    board_panel("Target", (edit frame) => board.draw_difference(edit frame, target, feature))
+  } else if app.game.is_matched() {
     board_panel("Your clay", (edit frame) => board.draw_figure(edit frame, clay.figure))
     board_panel("Target", (edit frame) => board.draw_figure(edit frame, target))
   } else {
@@ -99,7 +108,12 @@ fn status(game: Game) {
 }
 
 fn message(app: App) {
-  if app.game.is_matched() {
+  (clay, target) = (app.game.clay(), app.game.puzzle.target.figure)
+  if app.game.called_out is some(feature) {
+    ui.label("Right, it's impossible! Count the {feature_text(feature, target)}.", style: success)
+    (ours, theirs) = (feature.count(clay.figure), feature.count(target))
+    ui.label("Your clay has {ours} and the target has {theirs}, and no move can change that.")
+  } else if app.game.is_matched() {
     ui.text("It matches!", style: success)
   } else if app.notice is some(notice) {
     ui.text(notice_text(notice), style: if notice is :refused(_) { warning } else { bold })
@@ -111,7 +125,33 @@ fn notice_text(notice: Notice) -> Text {
     :refused(refusal) => refusal.message
     :nothing_to_undo => "There's nothing to undo."
     :needs_detour => "No safe square gets you closer just now. Try a detour, or undo."
+    :hinted(:move(_)) => "Hint: press Space here."
+    :hinted(:compare(feature)) => "Hint: no move will help. Compare {feature_topic(feature)}."
+    :wrong_call => "No, this one can be done."
   }
+}
+
+// Words for what's counted, to go with the numbers and marks that `board.draw_difference` draws.
+fn feature_text(feature: Feature, figure: Figure) -> Text {
+  mark = board.landmark_mark
+  match feature {
+    :pieces => "pieces"
+    :holes => "holes"
+    :islands => "islands inside holes"
+    :walls_around(square) => "walls around the {figure.at(square).name} at {mark}"
+    :homes_of(square, _) if figure.at(square) == :pin => "pieces that have the pins at {mark}"
+    :homes_of(_, _) => "holes that have the beads at {mark}"
+    :pieces_with_holes(count) => "pieces that have just {count.with_noun("hole", "holes")}"
+    :holes_with_islands(count) => "holes that have just {count.with_noun("island", "islands")}"
+  }
+}
+
+table feature_topic(feature: Feature) -> Str {
+  :pieces                             => "the numbers of pieces"
+  :holes                              => "the numbers of holes"
+  :islands or :holes_with_islands(_)  => "which islands are in which holes"
+  :walls_around(_) or :homes_of(_, _) => "where the pins and beads lie"
+  :pieces_with_holes(_)               => "which holes are in which pieces"
 }
 
 fn key_rows(game: Game) {
@@ -119,7 +159,7 @@ fn key_rows(game: Game) {
 
   verb = if game.clay().is_holding { "place" } else { "lift " }
   key_row([("Arrows", "move"), ("Tab", "jump"), ("Space", verb), ("u", "undo"), ("r", "restart")])
-  key_row([("q", "quit")])
+  key_row([("!", "it's impossible"), ("h", "hint"), ("q", "quit")])
 }
 
 fn key_row(keys: [(Str, Str)]) {

@@ -1,5 +1,6 @@
 // A Session runs the view with no terminal.
 import ./figure { Square }
+import ./levels { Level }
 
 const up = "\x1b[A"
 const down = "\x1b[B"
@@ -80,4 +81,62 @@ test "the squares that are marked are exactly those that Space moves" (keys: Lis
     has_moved = tried.game.clay() != app.game.clay()
     expect (tile_text(screen, square) is "::" | "[]") == has_moved
   }
+}
+
+test "h moves the cursor to a step toward the target" {
+  expect screen_after("h").contains("Hint: press Space here.")
+  expect screen_after("h ".repeat(8)).contains("It matches")
+}
+
+test "calling out a pair that can be solved is a mistake, and the game goes on" {
+  expect screen_after("!").contains("No, this one can be done.")
+  expect screen_after("! ").contains("Hand: full")
+}
+
+fn impossible_app(drawing: Str) -> App {
+  puzzle = Level { start_name: "A", target_name: "B", tip: "", drawing }.puzzle()
+  App { game: Game.new(puzzle else panic("it has a difference")) }
+}
+
+// Returns the rows of the two boards that have any text, and the message, with spaces squeezed.
+fn shown_difference(drawing: Str, keys: Str = "") -> List<Text> {
+  var app = impossible_app(drawing)
+  lines =
+    app.typed("{keys}!").lines().map(line => line.replace("│  │", "││").words().list().join(" "))
+  lines.filter(line => {
+    is_marked_row = line.starts_with("│") and not line.replace("│", "").is_blank()
+    is_marked_row or line.starts_with("Right") or line.starts_with("Your clay has")
+  })
+}
+
+test "a difference in the holes is shown by numbering them, even with a square in the hand" {
+  drawing = "#####.. ######.\n#.#.#.. #..##..\n####### ######."
+  expect shown_difference(drawing, each("", "\t ")) == [
+    "│ 1 2 ││ 1 1 │",
+    "Right, it's impossible! Count the holes.",
+    "Your clay has 2 and the target has 1, and no move can change that.",
+  ]
+}
+
+test "a difference in the pins marks them" {
+  expect shown_difference("+#+.# +.+##") == [
+    "│ @1 1@1 ││ @1 @2 2 2 │",
+    "Right, it's impossible! Count the pieces that have the pins at @.",
+    "Your clay has 1 and the target has 2, and no move can change that.",
+  ]
+}
+
+test "a difference in a bead numbers the walls around it" {
+  expect shown_difference("###... ...###\n#o#... .o.#.#\n###... ...###") == [
+    "│ 1 1 1 ││ │",
+    "│ 1@@ 1 ││ @@ │",
+    "│ 1 1 1 ││ │",
+    "Right, it's impossible! Count the walls around the bead at @.",
+    "Your clay has 1 and the target has 0, and no move can change that.",
+  ]
+}
+
+test "a hint for an impossible pair says what to compare" {
+  var app = impossible_app("###. #.##")
+  expect app.typed("h").contains("no move will help. Compare the numbers of pieces.")
 }
