@@ -8,14 +8,40 @@ import ./refusals { Refusal }
 // What the last key has to say for itself.
 pub type Notice = refused(Refusal) | nothing_to_undo | needs_detour | hinted(Hint) | wrong_call
 
+pub type PuzzleNumber = Int where 1 <= it <= levels.all.size
+
+const middle = Square { column: width / 2, row: height / 2 }
+
 pub data App {
+  number: PuzzleNumber = 1,
   game: Game,
-  cursor: Square = Square { column: width / 2, row: height / 2 },
+  // The other puzzles that have been opened, as the player left them.
+  set_aside: Map<Int, Game> = Map(),
+  cursor: Square = middle,
   notice: Notice? = none,
+  is_showing_help: Bool = false,
 }
 
-pub fn App.new() -> App {
-  App { game: Game.new(levels.all[0].puzzle() else panic("each level is tested")) }
+pub fn App.new(number: PuzzleNumber = 1) -> App { App { number, game: new_game(number) } }
+
+fn new_game(number: PuzzleNumber) -> Game {
+  Game.new(levels.all[number - 1].puzzle() else panic("each level is tested"))
+}
+
+pub fn App.tip(self) -> Str { levels.all[@number - 1].tip }
+
+pub fn App.total_stars(self) -> Int {
+  var total = @game.best_stars
+  for _, other in @set_aside { total += other.best_stars }
+  total
+}
+
+// Goes this many puzzles forward or back, if there's one there.
+pub fn App.turn(edit self, by: Int) {
+  number = PuzzleNumber.of(@number.checked_add(by) else return) else return
+  opened = @set_aside.swap_remove(number) else new_game(number)
+  @set_aside[@number] = replace(edit @game, opened)
+  (@number, @cursor, @notice) = (number, middle, none)
 }
 
 // The cursor stops at the board's edge.

@@ -42,7 +42,7 @@ pub const all: List<Level> = [
   Level {
     start_name: "Brick",
     target_name: "Boot",
-    tip: "Lift a dotted square with Space, and place it where the target is shaded.",
+    tip: "Lift a dotted square with Space, and place it on a shaded one.",
     drawing: """
       ......   ##....
       ......   ##....
@@ -55,7 +55,7 @@ pub const all: List<Level> = [
   Level {
     start_name: "Doughnut",
     target_name: "Mug",
-    tip: "Each has one hole. You can't close it and make another, so it has to travel.",
+    tip: "You can't close the hole and make another, so it has to travel.",
     drawing: """
       ..#####..   .........
       .#######.   .#####...

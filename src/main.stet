@@ -6,11 +6,15 @@ import io
 import screen_io { ScreenIo }
 import terminal
 import extra/term_ui as ui
-import ./app { App }
+import ./app { App, PuzzleNumber }
 import ./view
 
 // A puzzle: reshape clay without tearing it or changing its holes.
-data Options is cli.Cli {}
+data Options {
+  puzzle: PuzzleNumber = 1,  // begin at this puzzle
+}
+
+Options is cli.Cli { puzzle as "--puzzle N" }
 
 // How long the program has to finish after a signal such as SIGTERM.
 const time_to_stop = 5s
@@ -18,9 +22,11 @@ const time_to_stop = 5s
 // Takes over the terminal, runs the view until it ends, and then puts the terminal back.
 fn run_on_screen(edit app: App) -> ui.Ending {
   (ending, received) = terminal.full_screen(time_to_stop, screen => with ScreenIo = screen.io() {
-    ui.run(edit app, (edit draft, edit provider) => with ui.View = edit provider {
-      view.show(edit draft)
-    })
+    ui.run(
+      edit app,
+      ui.Options { uses_mouse: false, uses_alt: false },
+      (edit draft, edit provider) => with ui.View = edit provider { view.show(edit draft) },
+    )
   })
 
   // If a signal stopped the program, it exits by that signal once main has returned.
@@ -29,8 +35,8 @@ fn run_on_screen(edit app: App) -> ui.Ending {
 }
 
 fn main() -> u8 {
-  _ = cli.read<Options>("doughnut") catch e { return cli.report(e) }
-  var app = App.new()
+  options = cli.read<Options>("doughnut") catch e { return cli.report(e) }
+  var app = App.new(options.puzzle)
   ending = run_on_screen(edit app) catch e {
     return io.report(1, "doughnut: can't use the terminal: {e}")
   }

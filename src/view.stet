@@ -5,7 +5,7 @@ import ./app { App, Notice }
 import ./board
 import ./differences { Feature }
 import ./figure { Figure, squares }
-import ./game { Game }
+import ./game { Game, max_stars }
 
 // A panel's border takes a cell on each side.
 const panel_columns = board.columns + 2
@@ -27,7 +27,7 @@ pub fn show(edit app: App) {
     } else {
       handle_keys(edit app)
       margin = ((columns - screen_columns) / 2, (rows - screen_rows) / 2)
-      ui.column(padding: margin, () => screen(app))
+      ui.column(padding: margin, () => if app.is_showing_help { help() } else { screen(app) })
     }
   })
 
@@ -37,6 +37,17 @@ pub fn show(edit app: App) {
 fn is_typed(char: Char) -> Bool { ui.is_pressed(:char(char)) }
 
 fn handle_keys(edit app: App) {
+  if is_typed('?') { app.is_showing_help = not app.is_showing_help }
+  if app.is_showing_help {
+    if ui.is_pressed(:escape) or ui.is_pressed(:enter) or is_typed(' ') {
+      app.is_showing_help = false
+    }
+
+    return
+  }
+
+  if is_typed('n') { app.turn(1) }
+  if is_typed('p') { app.turn(-1) }
   if is_typed('r') { app.start_over() }
   if app.game.is_over() { return }
 
@@ -52,13 +63,25 @@ fn handle_keys(edit app: App) {
 }
 
 fn screen(app: App) {
-  ui.label(app.game.puzzle.title, style: bold)
+  heading(app)
+  ui.label(app.tip())
   ui.row(gap: panel_gap, () => boards(app))
   legend()
   status(app.game)
   ui.column(height: :fixed(2), () => message(app))
   key_rows(app.game)
 }
+
+fn heading(app: App) {
+  ui.row(() => {
+    ui.label("{app.number}. {app.game.puzzle.title}  ", style: bold)
+    ui.label(stars_text(app.game.best_stars), style: Style { color: :yellow })
+    ui.spacer()
+    ui.label("{app.total_stars().with_noun("star", "stars")} in all", style: dim)
+  })
+}
+
+fn stars_text(stars: Int) -> Text { "★".repeat(stars) + "☆".repeat(max_stars - stars) }
 
 fn boards(app: App) {
   (clay, target) = (app.game.clay(), app.game.puzzle.target.figure)
@@ -114,10 +137,18 @@ fn message(app: App) {
     (ours, theirs) = (feature.count(clay.figure), feature.count(target))
     ui.label("Your clay has {ours} and the target has {theirs}, and no move can change that.")
   } else if app.game.is_matched() {
-    ui.text("It matches!", style: success)
+    ui.label("It matches! {stars_text(app.game.stars())}", style: success)
+    ui.label(score_text(app.game))
   } else if app.notice is some(notice) {
     ui.text(notice_text(notice), style: if notice is :refused(_) { warning } else { bold })
   }
+}
+
+// Par is kept back until now, since only a pair that can be solved has one.
+fn score_text(game: Game) -> Text {
+  moves = game.trail.move_count().with_noun("move", "moves")
+  par = game.puzzle.par() else panic("a pair that was matched is solvable")
+  "You took {moves}{if game.was_helped { " and some help" } else { "" }}. Par is {par}."
 }
 
 fn notice_text(notice: Notice) -> Text {
@@ -155,11 +186,19 @@ table feature_topic(feature: Feature) -> Str {
 }
 
 fn key_rows(game: Game) {
-  if game.is_over() { return key_row([("r", "play again"), ("q", "quit")]) }
+  if game.is_over() {
+    return key_row([("n", "next puzzle"), ("p", "previous"), ("r", "play again"), ("q", "quit")])
+  }
 
   verb = if game.clay().is_holding { "place" } else { "lift " }
   key_row([("Arrows", "move"), ("Tab", "jump"), ("Space", verb), ("u", "undo"), ("r", "restart")])
-  key_row([("!", "it's impossible"), ("h", "hint"), ("q", "quit")])
+  key_row([
+    ("!", "it's impossible"),
+    ("h", "hint"),
+    ("n/p", "next/previous"),
+    ("?", "help"),
+    ("q", "quit"),
+  ])
 }
 
 fn key_row(keys: [(Str, Str)]) {
@@ -170,4 +209,32 @@ fn key_row(keys: [(Str, Str)]) {
   }
 
   ui.styled_text(runs, wraps: false)
+}
+
+const help_text = """
+  Make your clay match the target. Lift a square from an edge, and place it
+  on another. You may never split, join, open or close anything, or leave
+  clay touching only at a corner. Pins and beads stay where they are.
+
+  Some pairs are impossible, because they differ in their pieces, in their
+  holes, or in what lies inside what. Call those out instead.
+
+  Arrows, w a s d   Move the cursor. It's [] on a safe square, or else ][.
+  Tab               Jump to a safe square that differs from the target.
+  Space, Enter      Lift or place a square.
+  u, Backspace      Undo. Press r to start the puzzle again.
+  !                 Call the pair impossible.
+  h                 Get a hint.
+  n, p              Go to the next or the previous puzzle.
+
+  A puzzle is worth three stars. You lose one if you need a hint or make a
+  wrong call, and one if you take more moves than par.
+  """
+
+fn help() {
+  ui.label("From Doughnut to Mug", style: bold)
+  ui.label("")
+  ui.text(help_text)
+  ui.label("")
+  key_row([("Esc", "back to the puzzle"), ("q", "quit")])
 }

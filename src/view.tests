@@ -140,3 +140,31 @@ test "a hint for an impossible pair says what to compare" {
   var app = impossible_app("###. #.##")
   expect app.typed("h").contains("no move will help. Compare the numbers of pieces.")
 }
+
+test "a match shows the moves, the par and the stars" {
+  expect screen_after(solve_first).contains("It matches! ★★★")
+  expect screen_after(solve_first).contains("You took 4 moves. Par is 4.")
+  expect screen_after("h" + solve_first).contains("It matches! ★★☆")
+  expect screen_after("h" + solve_first).contains("You took 4 moves and some help. Par is 4.")
+}
+
+test "each puzzle is kept as it was left, and the stars add up" {
+  expect screen_after("p").contains("1. From Brick to Boot")
+  expect screen_after(" n").contains("2. From Doughnut to Mug")
+  expect screen_after(" n").contains("Hand: empty") and screen_after(" np").contains("Hand: full")
+  expect screen_after(solve_first + "nnn!ppp").contains("6 stars in all")
+  expect screen_after(solve_first + "r" + solve_first).contains("3 stars in all")
+}
+
+test "each level's tip, hint and ending fit on the screen" {
+  number = each(1..=levels.all.size)
+  var app = App.new(number)
+  expect app.typed("").contains(levels.all[number - 1].tip)
+  expect not app.typed("h").contains("…") and not app.typed("!").contains("…")
+}
+
+test "the help fits, and holds the game still until it's closed" {
+  screen = screen_after("?")
+  expect help_text.lines().all(line => screen.contains(line)) and screen.contains("Esc back")
+  expect screen_after("?hn!?") == screen_after("") and screen_after("? ") == screen_after("")
+}
