@@ -2,17 +2,20 @@
 // the screen.
 import ./figure { Square, height, width }
 import ./game { Game, Hint }
+import ./kneading
 import ./levels
 import ./refusals { Refusal }
 
 // What the last key has to say for itself.
 pub type Notice = refused(Refusal) | nothing_to_undo | needs_detour | hinted(Hint) | wrong_call
 
-pub type PuzzleNumber = Int where 1 <= it <= levels.all.size
+// The drawn puzzles come first, and kneaded ones follow without end.
+pub type PuzzleNumber = Int where it >= 1
 
 const middle = Square { column: width / 2, row: height / 2 }
 
 pub data App {
+  seed: u64 = 0,
   number: PuzzleNumber = 1,
   game: Game,
   // The other puzzles that have been opened, as the player left them.
@@ -22,13 +25,20 @@ pub data App {
   is_showing_help: Bool = false,
 }
 
-pub fn App.new(number: PuzzleNumber = 1) -> App { App { number, game: new_game(number) } }
-
-fn new_game(number: PuzzleNumber) -> Game {
-  Game.new(levels.all[number - 1].puzzle() else panic("each level is tested"))
+pub fn App.new(number: PuzzleNumber = 1, seed: u64 = 0) -> App {
+  App { seed, number, game: new_game(number, seed) }
 }
 
-pub fn App.tip(self) -> Str { levels.all[@number - 1].tip }
+fn new_game(number: PuzzleNumber, seed: u64) -> Game {
+  level = levels.all.get(number - 1) else return Game.new(kneading.kneaded_puzzle(seed, number))
+  Game.new(level.puzzle() else panic("each level is tested"))
+}
+
+pub fn App.tip(self) -> Text {
+  level =
+    levels.all.get(@number - 1) else return "Kneaded from seed {@seed}. Was it torn on the way?"
+  level.tip
+}
 
 pub fn App.total_stars(self) -> Int {
   var total = @game.best_stars
@@ -39,7 +49,7 @@ pub fn App.total_stars(self) -> Int {
 // Goes this many puzzles forward or back, if there's one there.
 pub fn App.turn(edit self, by: Int) {
   number = PuzzleNumber.of(@number.checked_add(by) else return) else return
-  opened = @set_aside.swap_remove(number) else new_game(number)
+  opened = @set_aside.swap_remove(number) else new_game(number, @seed)
   @set_aside[@number] = replace(edit @game, opened)
   (@number, @cursor, @notice) = (number, middle, none)
 }

@@ -69,6 +69,11 @@ pub fn Figure.has_clay(self, column: Int, row: Int) -> Bool {
 // The number of squares of clay, including those that are pinned.
 pub fn Figure.amount(self) -> Int { @cells.count(cell => cell.is_clay) }
 
+// The number of squares where the target has clay and this figure doesn't.
+pub fn Figure.squares_short_of(self, target: Figure) -> Int {
+  squares.count(square => target.at(square).is_clay and not @at(square).is_clay)
+}
+
 // The pins and beads, in reading order.
 pub fn Figure.landmarks(self) -> List<(Square, Cell)> {
   squares.map(square => (square, @at(square))).filter(((_, cell)) => cell.is_fixed)

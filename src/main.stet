@@ -12,9 +12,13 @@ import ./view
 // A puzzle: reshape clay without tearing it or changing its holes.
 data Options {
   puzzle: PuzzleNumber = 1,  // begin at this puzzle
+  seed: u64?,                // repeat the kneaded puzzles of an earlier game
 }
 
-Options is cli.Cli { puzzle as "--puzzle N" }
+Options is cli.Cli { puzzle as "--puzzle N", seed as "--seed N" }
+
+// A seed is shown on the screen, so a fresh one is kept short enough to type.
+const fresh_seeds = 1_000_000
 
 // How long the program has to finish after a signal such as SIGTERM.
 const time_to_stop = 5s
@@ -36,7 +40,7 @@ fn run_on_screen(edit app: App) -> ui.Ending {
 
 fn main() -> u8 {
   options = cli.read<Options>("doughnut") catch e { return cli.report(e) }
-  var app = App.new(options.puzzle)
+  var app = App.new(options.puzzle, options.seed else u64(Random.below(fresh_seeds)))
   ending = run_on_screen(edit app) catch e {
     return io.report(1, "doughnut: can't use the terminal: {e}")
   }

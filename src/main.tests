@@ -2,6 +2,7 @@
 import sockets { FakeSignals }
 import system { FakeEnv, FakeLog, FakeStdin, FakeStdout }
 import unix { FakeTerminal }
+import extra/tui
 
 with Env = FakeEnv.new(),
   Log = FakeLog.new(),
@@ -9,6 +10,13 @@ with Env = FakeEnv.new(),
   Stdin = FakeStdin { input: [], stays_open: true },
   Stdout, Console = FakeStdout.new(),
   Terminal = FakeTerminal.new()
+
+// Plays the output on a terminal emulator, up to where the program leaves the full screen.
+fn last_screen() -> Text {
+  var pane = tui.Pane.new(80, 24, 0)
+  _ = pane.push(Stdout.out.cut_bytes("\x1b[?1049l").0)
+  pane.frame(0).text()
+}
 
 test "q quits, and the terminal is put back" {
   // If the q were lost, the program would rightly keep running.
@@ -34,4 +42,18 @@ test "the terminal is put back after SIGTERM" {
 test "it says so if there's no terminal" {
   Terminal.attached = false
   expect main() == 1 and Log.lines.any(line => line.contains("can't use the terminal"))
+}
+
+test "--puzzle and --seed choose where to begin" {
+  run_as_written()
+  Env.arguments = ["--puzzle", "20", "--seed", "42"]
+  Stdin.after(1s, "q")
+  expect main() == 0
+    and last_screen().contains("20. From Lump")
+    and last_screen().contains("seed 42.")
+}
+
+test "there's no puzzle 0" {
+  Env.arguments = ["--puzzle", "0"]
+  expect main() == 2 and Terminal.mode is :normal
 }

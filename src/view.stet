@@ -4,7 +4,7 @@ import extra/tui { Frame, Run, Style }
 import ./app { App, Notice }
 import ./board
 import ./differences { Feature }
-import ./figure { Figure, squares }
+import ./figure { Figure }
 import ./game { Game, max_stars }
 
 // A panel's border takes a cell on each side.
@@ -124,8 +124,8 @@ fn legend() {
 }
 
 fn status(game: Game) {
-  (clay, target) = (game.clay(), game.puzzle.target.figure)
-  wanted = squares.count(square => target.at(square).is_clay and not clay.figure.at(square).is_clay)
+  clay = game.clay()
+  wanted = clay.figure.squares_short_of(game.puzzle.target.figure)
   hand = if clay.is_holding { "full " } else { "empty" }
   ui.label("Hand: {hand}    Moves: {game.trail.move_count()}    Left to fill: {wanted}")
 }

@@ -1,5 +1,5 @@
 // A Session runs the view with no terminal.
-import ./figure { Square }
+import ./figure { Square, squares }
 import ./levels { Level }
 
 const up = "\x1b[A"
@@ -167,4 +167,23 @@ test "the help fits, and holds the game still until it's closed" {
   screen = screen_after("?")
   expect help_text.lines().all(line => screen.contains(line)) and screen.contains("Esc back")
   expect screen_after("?hn!?") == screen_after("") and screen_after("? ") == screen_after("")
+}
+
+test "kneaded puzzles follow the drawn ones, up to the largest number" {
+  var app = App.new(levels.all.size, seed: 7)
+  screen = app.typed("n")
+  expect screen.contains("14. From Lump to") and screen.contains("Kneaded from seed 7.")
+
+  var last = App.new(Int.max_value(), seed: u64.max_value())
+  expect not last.typed("n").contains("…") and last.number == Int.max_value()
+}
+
+test "any keys, on a terminal of any size, leave a screen" (choices: List<u8>, size: (u8, u8)) {
+  keys = "wasd\t\t  \ruhhh!rnp?x"
+  var app = App.new(levels.all.size - 1)
+  for choice in choices {
+    expect not app.typed(keys[choice % keys.size..][..1]).contains("…")
+  }
+
+  expect app.typed("", (Int(size.0), Int(size.1))).lines().size <= size.1
 }
