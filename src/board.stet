@@ -16,6 +16,7 @@ pub data Tile { text: Text, style: Style }
 const terracotta: Color = :numbered(173)
 const sand: Color = :numbered(223)
 const umber: Color = :numbered(94)
+const charcoal: Color = :numbered(237)
 const steel: Color = :numbered(110)
 const turquoise: Color = :numbered(44)
 const green: Color = :numbered(77)
@@ -57,7 +58,7 @@ fn working_tile(clay: Clay, target: Figure, square: Square) -> Tile {
     (:clay, _) if is_safe => safe_tile
     (:air, :clay) if is_safe => Tile {
       text: safe_mark,
-      style: Style { color: sand, background: umber, bold: true },
+      style: Style { color: terracotta, background: charcoal, bold: true },
     }
     (:air, :clay) => wanted_tile
     (:air, _) if is_safe => Tile { text: safe_mark, style: Style { dim: true } }
@@ -96,13 +97,13 @@ pub fn draw_difference(edit frame: Frame, figure: Figure, feature: Feature) {
     var text = plain_tile(figure, square).text, color = gray
     is_landmark = feature.landmarks().has(square)
     if counted.find(survey.region_at(square)) is some(index) {
-      text = "{index + 1}".pad_start(2)
-      if is_landmark { text = "{landmark_mark}{index + 1}" }
+      text = if is_landmark { "{landmark_mark}{index + 1}" } else { "{index + 1}".pad_start(2) }
       color = region_colors[index % region_colors.size]
     } else if is_landmark {
-      (text, color) = (landmark_mark.repeat(2), turquoise)
+      text = landmark_mark.repeat(2)
     }
 
+    if is_landmark { color = red }
     put(
       edit frame,
       square,
