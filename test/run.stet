@@ -1,8 +1,9 @@
 // Types into the built program, PROGRAM, on a terminal of its own, and checks what it draws.
-//
-// Keep this to starting, a key or two and quitting. Test whole screens with a ui.Session.
+// It wins each drawn puzzle and some kneaded ones by following hints, each after a long wander.
+// The kneaded ones differ from run to run, but a failure prints the screen, which has their seed.
 import exec
 import net
+import random
 import settings
 import tasks
 import extra/tui
@@ -15,6 +16,14 @@ fn wait_for(terminal: net.Conn, edit screen: tui.Pane, text: Str) {
   }
 }
 
+const puzzle_count = 20
+
+// Random keys that move the cursor and the clay. They're too few to fill the terminal's buffer.
+fn wandering(edit rng: random.Rng) -> List<u8> {
+  keys = "wasdwasd\t   "
+  List.filled_by(600, _ => keys[rng.below(keys.size)])
+}
+
 fn main() {
   program = settings.program("PROGRAM") else panic("PROGRAM isn't set")
   options = exec.Start {
@@ -25,11 +34,19 @@ fn main() {
     input_permit: exec.any_input(),
   }
 
-  // To pass arguments, write "{program} ARG" in place of `program`.
   :started(child) = exec.start(program, options) else panic("it didn't start")
   terminal = Exec.stream(child, :input) else panic("it has no terminal")
   var screen = tui.Pane.new(80, 24, 0)
   wait_for(terminal, edit screen, "From Brick to Boot")
+
+  var rng = random.new(1)
+  for number in 1..=puzzle_count {
+    terminal.add(concat([wandering(edit rng), "h ".repeat(400), "!"]))
+    wait_for(terminal, edit screen, "n next puzzle")
+    terminal.add("n".bytes)
+    wait_for(terminal, edit screen, "{number + 1}. From")
+  }
+
   terminal.add("q".bytes)
 
   // Read to the end, since it can't end while the terminal's buffer is full.
