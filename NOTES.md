@@ -16,3 +16,14 @@
 4. The squares that are marked are exactly those that I can move.
 5. A pair is called impossible only for a difference that I'm shown, and that no moves could mend.
 6. Every other pair can be solved by legal moves, whatever I've done to it so far.
+
+## Other rules
+- Everything beyond the board's edge is air, so clay can't trap a hole against the edge.
+- A move is a lift and its placement. Taking either back, by undo or by hand, isn't counted.
+- Par is the length of the route that the puzzle came with, which may not be the shortest. It's shown
+  only after a match, since it would give away that the pair is possible.
+- A hint or a wrong call costs its star for the rest of the session, even after a restart.
+- A hint for an impossible pair says what to compare.
+- An impossible pair always has the same amount of clay, pins and beads on both sides.
+- About three kneaded puzzles in ten are impossible.
+- Any puzzle can be skipped, and each is kept as it was left. Nothing is saved after the program ends.
