@@ -27,3 +27,4 @@
 - An impossible pair always has the same amount of clay, pins and beads on both sides.
 - About three kneaded puzzles in ten are impossible.
 - Any puzzle can be skipped, and each is kept as it was left. Nothing is saved after the program ends.
+- So in the middle of a puzzle, q has to be pressed twice once there's any progress to lose.

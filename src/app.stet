@@ -7,7 +7,13 @@ import ./levels
 import ./refusals { Refusal }
 
 // What the last key has to say for itself.
-pub type Notice = refused(Refusal) | nothing_to_undo | needs_detour | hinted(Hint) | wrong_call
+pub type Notice =
+  | refused(Refusal)
+  | nothing_to_undo
+  | needs_detour
+  | hinted(Hint)
+  | wrong_call
+  | confirm_quit
 
 // The drawn puzzles come first, and kneaded ones follow without end.
 pub type PuzzleNumber = Int where it >= 1
@@ -93,4 +99,17 @@ pub fn App.hint(edit self) {
   hint = @game.hint()
   if hint is :move(square) { @cursor = square }
   @notice = :hinted(hint)
+}
+
+// Returns whether to quit now. Nothing is saved, and q is next to the keys that move the cursor, so
+// this asks first if a slip would lose something.
+pub fn App.request_quit(edit self) -> Bool {
+  is_playing = not @game.is_over() and not @is_showing_help
+  has_progress = @total_stars() > 0
+    or @game.trail.next() is not none
+    or @set_aside.any((_, other) => other.trail.next() is not none)
+  if not is_playing or not has_progress or @notice is :confirm_quit { return true }
+
+  @notice = :confirm_quit
+  false
 }

@@ -24,19 +24,19 @@ pub fn show(edit app: App) {
   ui.with_size((columns, rows) => {
     if columns < screen_columns or rows < screen_rows {
       ui.text("Make the terminal at least {screen_columns} by {screen_rows}, or press q to quit.")
+      if is_typed('q') { ui.quit() }
     } else {
       handle_keys(edit app)
       margin = ((columns - screen_columns) / 2, (rows - screen_rows) / 2)
       ui.column(padding: margin, () => if app.is_showing_help { help() } else { screen(app) })
     }
   })
-
-  if is_typed('q') { ui.quit() }
 }
 
 fn is_typed(char: Char) -> Bool { ui.is_pressed(:char(char)) }
 
 fn handle_keys(edit app: App) {
+  if is_typed('q') and app.request_quit() { ui.quit() }
   if is_typed('?') { app.is_showing_help = not app.is_showing_help }
   if app.is_showing_help {
     if ui.is_pressed(:escape) or ui.is_pressed(:enter) or is_typed(' ') {
@@ -159,6 +159,7 @@ fn notice_text(notice: Notice) -> Text {
     :hinted(:move(_)) => "Hint: press Space here."
     :hinted(:compare(feature)) => "Hint: no move will help. Compare {feature_topic(feature)}."
     :wrong_call => "No, this one can be done."
+    :confirm_quit => "Press q again to quit. Your progress won't be saved."
   }
 }
 

@@ -187,3 +187,17 @@ test "any keys, on a terminal of any size, leave a screen" (choices: List<u8>, s
 
   expect app.typed("", (Int(size.0), Int(size.1))).lines().size <= size.1
 }
+
+fn quits(keys: Str, columns: Int) -> Bool {
+  var app = App.new(), session = ui.Session.new((columns, screen_rows))
+  session.send_keys(keys)
+  _ = session.render((edit provider) => with ui.View = edit provider { show(edit app) })
+  session.has_quit()
+}
+
+test "q has to be pressed twice in a row if a slip would lose progress" {
+  expect quits("q", 80) and quits("q", 20) and quits(" ?q", 80) and quits(solve_first + "q", 80)
+  expect not quits(" q", 80) and not quits(" qaq", 80) and quits(" qq", 80)
+  expect not quits(" nq", 80) and not quits(solve_first + "nq", 80)
+  expect screen_after(" q").contains("Press q again")
+}

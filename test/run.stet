@@ -47,7 +47,7 @@ fn main() {
     wait_for(terminal, edit screen, "{number + 1}. From")
   }
 
-  terminal.add("q".bytes)
+  terminal.add("qq".bytes)
 
   // Read to the end, since it can't end while the terminal's buffer is full.
   while tasks.limit_waits(10s, () => terminal.next()) is not none {}
