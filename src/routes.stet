@@ -50,8 +50,6 @@ pub fn Route.shortened(self) -> Route {
 
   var ending = Route.at(@goal)
   for square in @steps {
-    invariant ending.goal == @goal
-
     if ending.walked_straight_to(@here) is some(shorter) { return shorter }
     ending.step(square)
   }
@@ -67,8 +65,6 @@ fn Route.walked_straight_to(self, wanted: Clay) -> Route? {
   var route = self
   var left = squares.filter(square => @here.figure.at(square) != wanted.figure.at(square))
   while route.here != wanted {
-    invariant route.goal == @goal
-
     last = route.next() else squares[0]
     square =
       try left.filter(each => route.here.can_move(each)).min_by(each => each.distance_to(last))

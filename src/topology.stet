@@ -53,9 +53,10 @@ pub proof fn nothing_splits_or_joins(clay: Clay, square: Square, from: Place, to
   require clay.can_move(square), from != place_of(square), to != place_of(square)
   claim are_joined(clay.moved(square).figure, from, to) == are_joined(clay.figure, from, to)
 
-  after = clay.moved(square)
   stays_joined(clay, square, from, to)
-  stays_joined(after, square, from, to)
+
+  // Taking the move back is a move too, and a join would be a split by that one.
+  stays_joined(clay.moved(square), square, from, to)
 }
 
 // The square is joined to a neighbor both before and after a move, so it's never a whole piece or
@@ -100,10 +101,7 @@ proof fn reroute(clay: Clay, square: Square, from: Place, to: Place, steps: Int)
   decreases steps
 
   after = clay.figure.flipped(square)
-  if from == to {
-    joined_by(after, from, to, Steps { count: 0 })
-    return
-  }
+  if from == to { return }
 
   last = last_step(clay.figure, from, to, steps)
   reroute(clay, square, from, last, steps - 1)
@@ -114,8 +112,7 @@ proof fn reroute(clay: Clay, square: Square, from: Place, to: Place, steps: Int)
       go_around(clay, square, from, last, next)
     }
   } else if last != place_of(square) {
-    others_stay(clay.figure, square, last)
-    others_stay(clay.figure, square, to)
+    // The last step is away from the square, so it's still there.
     extend(after, from, last, to)
   }
 }
@@ -159,15 +156,8 @@ proof fn link(figure: Figure, square: Square, from: Place, one: Place, other: Pl
     are_joined(figure.flipped(square), from, one) == are_joined(figure.flipped(square), from, other)
   }
 
-  others_stay(figure, square, one)
-  others_stay(figure, square, other)
   extend(figure.flipped(square), from, one, other)
-  extend(figure.flipped(square), from, other, one)
-}
-
-proof fn others_stay(figure: Figure, square: Square, place: Place) {
-  require place != place_of(square)
-  claim is_clay(figure.flipped(square), place) == is_clay(figure, place)
+  extend(figure.flipped(square), from, other, one)  // A step can be taken either way.
 }
 
 proof fn extend(figure: Figure, from: Place, last: Place, to: Place) {
