@@ -76,6 +76,13 @@ pub fn App.jump(edit self) {
 }
 
 pub fn App.lift_or_place(edit self) {
+  // The square under the cursor moves if it's safe. If it isn't, the player is told why.
+  claim if (old @game).clay().can_move(old @cursor) {
+    @game.clay() == (old @game).clay().moved(old @cursor) and @notice is none
+  } else {
+    @game.clay() == (old @game).clay() and @notice is :refused(_)
+  }
+
   @notice = none
   @game.move(@cursor) catch refusal { @notice = :refused(refusal) }
 }

@@ -42,6 +42,8 @@ pub const bead_tile = inked("()", turquoise)
 const air_tile = Tile { text: "  ", style: Style {} }
 
 fn plain_tile(figure: Figure, square: Square) -> Tile {
+  claim result.style.reverse == figure.at(square).is_clay and result.text != safe_mark
+
   match figure.at(square) {
     :air => air_tile
     :clay => clay_tile
@@ -52,6 +54,11 @@ fn plain_tile(figure: Figure, square: Square) -> Tile {
 
 // A square of the player's board, which shows how it differs from the target and if it can move.
 fn working_tile(clay: Clay, target: Figure, square: Square) -> Tile {
+  claim (result.text == safe_mark) == clay.can_move(square)
+
+  // Clay looks like clay and air doesn't, whatever the target has there.
+  claim result.style.reverse == clay.figure.at(square).is_clay
+
   is_safe = clay.can_move(square)
   match (clay.figure.at(square), target.at(square)) {
     (:clay, :air) => if is_safe { solid(safe_mark, sand) } else { spare_tile }
@@ -66,6 +73,15 @@ fn working_tile(clay: Clay, target: Figure, square: Square) -> Tile {
   }
 }
 
+// The cursor hides its square's mark, so it shows the same thing by its own shape and color.
+fn cursor_tile(clay: Clay, cursor: Square) -> Tile {
+  claim result.text == if clay.can_move(cursor) { "[]" } else { "][" }
+  claim result.style.reverse == clay.figure.at(cursor).is_clay
+
+  (text, color) = if clay.can_move(cursor) { ("[]", green) } else { ("][", red) }
+  if clay.figure.at(cursor).is_clay { solid(text, color) } else { inked(text, color) }
+}
+
 fn put(edit frame: Frame, square: Square, tile: Tile) {
   frame.put(2 * square.column, square.row, tile.text, tile.style)
 }
@@ -76,11 +92,7 @@ pub fn draw_figure(edit frame: Frame, figure: Figure) {
 
 pub fn draw_work(edit frame: Frame, clay: Clay, target: Figure, cursor: Square) {
   for square in squares { put(edit frame, square, working_tile(clay, target, square)) }
-
-  // The cursor hides its square's mark, so it shows the same thing by its own shape and color.
-  (text, color) = if clay.can_move(cursor) { ("[]", green) } else { ("][", red) }
-  is_on_clay = clay.figure.at(cursor).is_clay
-  put(edit frame, cursor, if is_on_clay { solid(text, color) } else { inked(text, color) })
+  put(edit frame, cursor, cursor_tile(clay, cursor))
 }
 
 // The target has a faint copy of the cursor, to help the eye from one board to the other.
