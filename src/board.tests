@@ -1,6 +1,7 @@
 // These read the boards off the whole screen, so they also check what the view passes to them.
 import random
 import ./app { App }
+import ./drawings { square_in }
 import ./figure { Cell }
 import ./levels
 import ./screens { Screen, drawn_app, look }
@@ -103,4 +104,231 @@ test "the boards stay right, whatever is played on a drawn or a kneaded puzzle" 
   for _ in 0..3 {
     expect_boards(edit app, List.filled_by(9, _ => keys[rng.below(keys.size)]).join(""))
   }
+}
+
+// A symbol for each tile of a difference. Marked pins and beads are @, or A and B in regions 1
+// and 2.
+fn symbol_of(tile: Tile) -> Text {
+  match tile.text {
+    "  " => if tile.style.reverse { "#" } else { "." }
+    "><" => "+"
+    "()" => "o"
+    "@@" => "@"
+    "@1" => "A"
+    "@2" => "B"
+    else => tile.text.trim_start()
+  }
+}
+
+// Calls the pair out, and returns the two boards laid out as its drawing is, and then the message.
+fn shown_difference(drawing: Str) -> Text {
+  var app = drawn_app(drawing)
+  screen = look(edit app, "!")
+  sides = [screen.board(:work), screen.board(:target)]
+  one_side = drawing.lines().map(line => line.cut(' ').0).join(" ")
+  var lines = List<Text>()
+  for row, symbols in one_side.words().list() {
+    lines.push(
+      sides
+        .map(tiles => {
+          List
+            .filled_by(symbols.size, column => {
+              symbol_of(tiles[square_in(one_side, column, row).index()])
+            })
+            .join("")
+        })
+        .join(" ")
+    )
+  }
+
+  (lines + screen.message()).join("\n")
+}
+
+fn hint_for(drawing: Str) -> Text {
+  var app = drawn_app(drawing)
+  look(edit app, "h").message().join("\n")
+}
+
+test "pieces are numbered" {
+  drawing = """
+    ##.#. ###..
+    """
+  expect shown_difference(drawing) == """
+    11.2. 111..
+    Right, it's impossible! Count the pieces.
+    Your clay has 2 and the target has 1, and no move can change that.
+    """
+  expect hint_for(drawing) == "Hint: no move will help. Compare the numbers of pieces."
+}
+
+test "holes are numbered, and the outside isn't one" {
+  drawing = """
+    #####.. ######.
+    #.#.#.. #..##..
+    ####### ######.
+    """
+  expect shown_difference(drawing) == """
+    #####.. ######.
+    #1#2#.. #11##..
+    ####### ######.
+    Right, it's impossible! Count the holes.
+    Your clay has 2 and the target has 1, and no move can change that.
+    """
+  expect hint_for(drawing) == "Hint: no move will help. Compare the numbers of holes."
+}
+
+test "islands are numbered, and other pieces aren't" {
+  drawing = """
+    #####.. #####..
+    #...#.. #...#..
+    #.#.#.. #...#.#
+    #...#.. #...#..
+    #####.. #####..
+    """
+  expect shown_difference(drawing) == """
+    #####.. #####..
+    #...#.. #...#..
+    #.1.#.. #...#.#
+    #...#.. #...#..
+    #####.. #####..
+    Right, it's impossible! Count the islands inside holes.
+    Your clay has 1 and the target has 0, and no move can change that.
+    """
+  expect hint_for(drawing) == "Hint: no move will help. Compare which islands are in which holes."
+}
+
+test "the walls around a pin are numbered, and its own piece isn't one" {
+  drawing = """
+    #####...... ......#####
+    #...#...... ......#...#
+    #.+.#...#.. ..+...#.#.#
+    #...#...... ......#...#
+    #####...... ......#####
+    """
+  expect shown_difference(drawing) == """
+    11111...... ......#####
+    1...1...... ......#...#
+    1.@.1...#.. ..@...#.#.#
+    1...1...... ......#...#
+    11111...... ......#####
+    Right, it's impossible! Count the walls around the pin at @.
+    Your clay has 1 and the target has 0, and no move can change that.
+    """
+  expect hint_for(drawing) == "Hint: no move will help. Compare where the pins and beads lie."
+}
+
+test "the walls around a bead are numbered from the inside out" {
+  drawing = """
+    ######### #########
+    #.......# #.......#
+    #.###...# #...###.#
+    #.#o#...# #..o#.#.#
+    #.###...# #...###.#
+    #.......# #.......#
+    ######### #########
+    """
+  expect shown_difference(drawing) == """
+    222222222 111111111
+    2.......2 1.......1
+    2.111...2 1...###.1
+    2.1@1...2 1..@#.#.1
+    2.111...2 1...###.1
+    2.......2 1.......1
+    222222222 111111111
+    Right, it's impossible! Count the walls around the bead at @.
+    Your clay has 2 and the target has 1, and no move can change that.
+    """
+  expect hint_for(drawing) == "Hint: no move will help. Compare where the pins and beads lie."
+}
+
+test "the pieces that have two pins are numbered, and a third pin isn't marked" {
+  drawing = """
+    +#+.#.+ +.+##.+
+    """
+  expect shown_difference(drawing) == """
+    A1A.#.+ A.B22.+
+    Right, it's impossible! Count the pieces that have the pins at @.
+    Your clay has 1 and the target has 2, and no move can change that.
+    """
+  expect hint_for(drawing) == "Hint: no move will help. Compare where the pins and beads lie."
+}
+
+test "the holes that have two beads are numbered" {
+  drawing = """
+    ####### #######
+    #o.o#.# #o#o..#
+    ####### #######
+    """
+  expect shown_difference(drawing) == """
+    ####### #######
+    #A1A#.# #A#B22#
+    ####### #######
+    Right, it's impossible! Count the holes that have the beads at @.
+    Your clay has 1 and the target has 2, and no move can change that.
+    """
+  expect hint_for(drawing) == "Hint: no move will help. Compare where the pins and beads lie."
+}
+
+test "the pieces with some number of holes are numbered" {
+  drawing = """
+    ###.### #####.#
+    #.#.#.# #.#.#.#
+    ###.### #####.#
+    """
+  expect shown_difference(drawing) == """
+    111.222 #####.#
+    1.1.2.2 #.#.#.#
+    111.222 #####.#
+    Right, it's impossible! Count the pieces that have just 1 hole.
+    Your clay has 2 and the target has 0, and no move can change that.
+    """
+  expect hint_for(drawing) == "Hint: no move will help. Compare which holes are in which pieces."
+}
+
+test "the holes with some number of islands are numbered" {
+  drawing = """
+    ######### #########
+    #.....#.# #...#...#
+    #.#.#.#.# #.#.#.#.#
+    #.....#.# #...#...#
+    ######### #########
+    """
+  expect shown_difference(drawing) == """
+    ######### #########
+    #11111#.# #...#...#
+    #1#1#1#.# #.#.#.#.#
+    #11111#.# #...#...#
+    ######### #########
+    Right, it's impossible! Count the holes that have just 2 islands.
+    Your clay has 1 and the target has 0, and no move can change that.
+    """
+  expect hint_for(drawing) == "Hint: no move will help. Compare which islands are in which holes."
+}
+
+// Checks that the board still shows this figure, and returns the number of its numbered regions.
+fn count_numbered(tiles: [Tile], figure: Figure) -> Int {
+  for index, square in squares {
+    expect tiles[index].style.reverse == figure.at(square).is_clay
+  }
+
+  numbers = Set.of(tiles.filter_map(tile => tile.text.trim_chars(ascii_set(" @")).to_int()))
+  expect numbers.all(number => 1 <= number <= numbers.size)
+  numbers.size
+}
+
+test "after any wandering, a player who counts the numbered regions gets the message's numbers" (
+  seed: u32,
+) {
+  var rng = random.new(seed)
+  var app = App.new(rng.between(1, 2 * levels.all.size), seed: u64(seed))
+  while app.game.puzzle.answer is :solvable(_) { app.turn(1) }
+  for _ in 0..rng.below(100) {
+    app.game.move(rng.choice(app.game.clay().safe_squares()) else panic("one is safe"))
+  }
+
+  screen = look(edit app, "!")
+  ours = count_numbered(screen.board(:work), app.game.clay().figure)
+  theirs = count_numbered(screen.board(:target), app.game.puzzle.target.figure)
+  expect ours != theirs
+  expect screen.message()[1].starts_with("Your clay has {ours} and the target has {theirs},")
 }

@@ -59,3 +59,9 @@ pub fn Screen.legend(self, meaning: Str) -> Tile {
   (before, row) = @find(" {meaning}", marker: "safe to move")
   @tile_at(before.char_count() - 2, row)
 }
+
+// The lines between the status and the keys that aren't blank.
+pub fn Screen.message(self) -> List<Text> {
+  (_, row) = @find("Hand:", marker: "Hand:")
+  @lines[row + 1..=row + 2].filter(line => not line.is_blank())
+}
