@@ -12,6 +12,11 @@ pub data Square { column: Column, row: Row }
 pub const squares: List<Square> =
   List.filled_by(square_count, index => Square { column: index % width, row: index / width })
 
+pub proof fn squares_are_in_order(index: Int) {
+  require 0 <= index < square_count
+  claim squares.size == square_count and squares[index].index() == index
+}
+
 // Returns none if the place is off the board.
 pub fn Square.at(column: Int, row: Int) -> Square? {
   Square { column: try Column.of(column), row: try Row.of(row) }
@@ -27,6 +32,10 @@ pub fn Square.distance_to(self, other: Square) -> Int {
 
 // The squares of the board that share a side with this one.
 pub fn Square.neighbors(self) -> List<Square> {
+  claim every other: Square { result.has(other) == (@distance_to(other) == 1) }
+  claim (result.size < 4)
+    == (@column is 0 or @column == width - 1 or @row is 0 or @row == height - 1)
+
   [(0, -1), (1, 0), (0, 1), (-1, 0)].filter_map(
     ((right, down)) => Square.at(@column + right, @row + down)
   )

@@ -160,7 +160,8 @@ proof fn link(figure: Figure, square: Square, from: Place, one: Place, other: Pl
   extend(figure.flipped(square), from, other, one)  // A step can be taken either way.
 }
 
-proof fn extend(figure: Figure, from: Place, last: Place, to: Place) {
+// A walk can be made one step longer.
+pub proof fn extend(figure: Figure, from: Place, last: Place, to: Place) {
   claim if are_joined(figure, from, last) and is_step(figure, last, to) {
     are_joined(figure, from, to)
   }
@@ -179,4 +180,105 @@ proof fn extend(figure: Figure, from: Place, last: Place, to: Place) {
 proof fn joined_by(figure: Figure, from: Place, to: Place, steps: Steps) {
   require steps.count >= 0, is_within(figure, from, to, steps.count)
   claim are_joined(figure, from, to)
+}
+
+pub proof fn joined_to_itself(figure: Figure, place: Place) {
+  claim are_joined(figure, place, place)
+
+  joined_by(figure, place, place, Steps { count: 0 })
+}
+
+pub spec fn Place.is_on_board(self) -> Bool { 0 <= @column < width and 0 <= @row < height }
+
+// A place that's outside every figure.
+pub spec fn far_corner() -> Place { Place { column: -1, row: -1 } }
+
+// All the air beyond the board is joined.
+pub proof fn joined_beyond_board(figure: Figure, place: Place) {
+  require not place.is_on_board()
+  claim are_joined(figure, far_corner(), place)
+  decreases (place.column + 1).abs() + (place.row + 1).abs()
+
+  if place == far_corner() {
+    joined_to_itself(figure, place)
+    return
+  }
+
+  // This heads for the corner, and goes around the board.
+  along_row = place.shifted(if place.column < -1 { 1 } else { -1 }, 0)
+  along_column = place.shifted(0, if place.row < -1 { 1 } else { -1 })
+  last = if place.column == -1 or along_row.is_on_board() { along_column } else { along_row }
+  joined_beyond_board(figure, last)
+  extend(figure, far_corner(), last, place)
+}
+
+// Two places that are joined to a third are joined to each other.
+pub proof fn joined_through(figure: Figure, hub: Place, from: Place, to: Place) {
+  require are_joined(figure, hub, from), are_joined(figure, hub, to)
+  claim are_joined(figure, from, to)
+
+  joined_to_itself(figure, from)
+  joined_alike(figure, from, hub, from)
+  joined_alike(figure, from, hub, to)
+}
+
+// Whatever is joined to one end of a walk is joined to the other.
+pub proof fn joined_alike(figure: Figure, origin: Place, from: Place, to: Place) {
+  claim if are_joined(figure, from, to) {
+    are_joined(figure, origin, from) == are_joined(figure, origin, to)
+  }
+
+  prove every steps: Steps {
+    if is_within(figure, from, to, steps.count) {
+      are_joined(figure, origin, from) == are_joined(figure, origin, to)
+    }
+  } by {
+    follow(figure, origin, from, to, steps.count)
+  }
+}
+
+proof fn follow(figure: Figure, origin: Place, from: Place, to: Place, steps: Int) {
+  require is_within(figure, from, to, steps)
+  claim are_joined(figure, origin, from) == are_joined(figure, origin, to)
+  decreases steps
+
+  if from == to { return }
+
+  last = last_step(figure, from, to, steps)
+  follow(figure, origin, from, last, steps - 1)
+  extend(figure, origin, last, to)
+  extend(figure, origin, to, last)
+}
+
+// Whatever no step changes is the same at both ends of a walk.
+pub proof fn same_when_joined(figure: Figure, from: Place, to: Place, label: fn(Place) -> Int) {
+  require every one: Place {
+    every other: Place {
+      if is_step(figure, one, other) { label(one) == label(other) }
+    }
+  }
+
+  claim if are_joined(figure, from, to) { label(from) == label(to) }
+
+  prove every steps: Steps {
+    if is_within(figure, from, to, steps.count) { label(from) == label(to) }
+  } by {
+    same_along(figure, from, to, steps.count, label)
+  }
+}
+
+proof fn same_along(figure: Figure, from: Place, to: Place, steps: Int, label: fn(Place) -> Int) {
+  require every one: Place {
+    every other: Place {
+      if is_step(figure, one, other) { label(one) == label(other) }
+    }
+  }
+
+  require is_within(figure, from, to, steps)
+  claim label(from) == label(to)
+  decreases steps
+
+  if from != to {
+    same_along(figure, from, last_step(figure, from, to, steps), steps - 1, label)
+  }
 }
