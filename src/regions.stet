@@ -74,10 +74,21 @@ pub proof fn place_is_surveyed(survey: Survey, figure: Figure, place: Place) {
   }
 }
 
-// No region is empty.
+// No region is empty. Its parent is just above its first place, and only earlier ones are higher.
 pub proof fn region_has_first(survey: Survey, figure: Figure, id: RegionId) {
   require survey.describes(figure), 0 <= id < survey.regions.size
-  claim survey.region_of(survey.regions[id].first) == id
+
+  spec first = survey.regions[id].first
+  claim survey.region_of(first) == id
+  claim if id == outside {
+    first == far_corner()
+  } else {
+    survey.regions[id].parent == survey.region_of(first.shifted(0, -1)) and every place: Place {
+      if place.row < first.row { survey.region_of(place) < id }
+    }
+  }
+
+  unfold survey.describes(figure)
 }
 
 // The figure mustn't be pinched, or a region might have no one parent.
