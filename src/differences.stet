@@ -15,8 +15,26 @@ pub type Feature =
   | pieces_with_holes(Int)
   | holes_with_islands(Int)
 
-// The regions that count toward this feature.
+// Whether the region counts toward this feature.
+pub spec fn Feature.covers(self, survey: Survey, id: RegionId) -> Bool {
+  match self {
+    :pieces => survey.is_piece(id)
+    :holes => survey.is_hole(id)
+    :islands => survey.is_piece(id) and survey.regions[id].parent != regions.outside
+    :walls_around(square) => survey.is_piece(id) and survey.is_inside(survey.region_at(square), id)
+    :homes_of(one, other) => id == survey.region_at(one) or id == survey.region_at(other)
+    :pieces_with_holes(count) => survey.is_piece(id) and survey.children(id).size == count
+    :holes_with_islands(count) => survey.is_hole(id) and survey.children(id).size == count
+  }
+}
+
+// The regions that count toward this feature, each listed once.
 pub fn Feature.regions(self, survey: Survey) -> List<RegionId> {
+  claim result.all_distinct(id => id)
+  claim every id: RegionId { result.has(id) == @covers(survey, id) }
+  claim never panics
+  claim terminates
+
   match self {
     :pieces => survey.pieces()
     :holes => survey.holes()
@@ -32,7 +50,12 @@ pub fn Feature.regions(self, survey: Survey) -> List<RegionId> {
   }
 }
 
-pub fn Feature.count(self, figure: Figure) -> Int { @regions(Survey.of(figure)).size }
+pub fn Feature.count(self, figure: Figure) -> Int {
+  claim never panics
+  claim terminates
+
+  @regions(Survey.of(figure)).size
+}
 
 // The pins or beads that this feature is about.
 pub fn Feature.landmarks(self) -> List<Square> {

@@ -209,13 +209,39 @@ pub fn Survey.region_at(self, square: Square) -> RegionId {
   @owners[square.index()] else panic("each square is in a region")
 }
 
+pub spec fn Survey.has(self, id: RegionId) -> Bool { 0 <= id < @regions.size }
+
+pub spec fn Survey.is_piece(self, id: RegionId) -> Bool { @has(id) and @regions[id].is_clay }
+
+pub spec fn Survey.is_hole(self, id: RegionId) -> Bool {
+  @has(id) and id != outside and not @regions[id].is_clay
+}
+
+// Whether the region is the outer one's child, or its child's child, and so on.
+pub spec fn Survey.is_inside(self, id: RegionId, outer: RegionId) -> Bool {
+  claim if result { 0 <= outer < id }
+  decreases id
+
+  @has(id)
+    and @regions[id].parent is some(parent)
+    and (parent == outer or @is_inside(parent, outer))
+}
+
 fn Survey.regions_where(self, is_wanted: fn(RegionId) -> Bool) -> List<RegionId> {
   List.filled_by(@regions.size, id => id).filter(is_wanted)
 }
 
-pub fn Survey.pieces(self) -> List<RegionId> { @regions_where(id => @regions[id].is_clay) }
+pub fn Survey.pieces(self) -> List<RegionId> {
+  claim result.all_distinct(id => id)
+  claim every id: RegionId { result.has(id) == @is_piece(id) }
+
+  @regions_where(id => @regions[id].is_clay)
+}
 
 pub fn Survey.holes(self) -> List<RegionId> {
+  claim result.all_distinct(id => id)
+  claim every id: RegionId { result.has(id) == @is_hole(id) }
+
   @regions_where(id => id != outside and not @regions[id].is_clay)
 }
 
@@ -226,13 +252,31 @@ pub fn Survey.islands(self) -> List<RegionId> {
 
 // A piece's holes, or a hole's islands.
 pub fn Survey.children(self, region: RegionId) -> List<RegionId> {
+  claim result.all_distinct(id => id)
+  claim every id: RegionId {
+    result.has(id) == (@has(id) and @regions[id].parent == region)
+  }
+
   @regions_where(id => @regions[id].parent == region)
 }
 
 // The pieces that stand between this square's region and the outside, from the inside out.
 pub fn Survey.walls_around(self, square: Square) -> List<RegionId> {
+  spec home = @region_of(place_of(square))
+  claim result.all_distinct(id => id)
+  claim every id: RegionId { result.has(id) == (@is_piece(id) and @is_inside(home, id)) }
+
   var walls = List<RegionId>(), region = @region_at(square)
   while @regions[region].parent is some(parent) {
+    invariant @has(region) and walls.size <= @regions.size - region
+    invariant walls.all_distinct(id => id) and every wall in walls { wall >= region }
+    invariant every id: RegionId {
+      (walls.has(id) or (@is_piece(id) and @is_inside(region, id)))
+        == (@is_piece(id) and @is_inside(home, id))
+    }
+
+    decreases region
+
     if @regions[parent].is_clay { walls.push(parent) }
     region = parent
   }
