@@ -66,6 +66,15 @@ pub fn Feature.landmarks(self) -> List<Square> {
   }
 }
 
+// Whether the squares that this feature names are pins or beads, and so can't move.
+pub spec fn Feature.suits(self, figure: Figure) -> Bool {
+  match self {
+    :walls_around(square) => figure.at(square).is_fixed
+    :homes_of(one, other) => figure.at(one).is_fixed and figure.at(other).is_fixed
+    :pieces | :holes | :islands | :pieces_with_holes(_) | :holes_with_islands(_) => true
+  }
+}
+
 // Returns the plainest difference between two figures that have the same pins and beads. If there's
 // none, that doesn't show that one can become the other.
 pub fn find(start: Figure, target: Figure) -> Feature? {
