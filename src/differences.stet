@@ -79,6 +79,7 @@ pub spec fn Feature.suits(self, figure: Figure) -> Bool {
 // none, that doesn't show that one can become the other.
 pub fn find(start: Figure, target: Figure) -> Feature? {
   claim if result is some(feature) { feature.count(start) != feature.count(target) }
+  claim if result is some(feature) { feature.suits(start) }
 
   (ours, theirs) = (Survey.of(start), Survey.of(target))
   features(start, ours)
@@ -87,6 +88,8 @@ pub fn find(start: Figure, target: Figure) -> Feature? {
 
 // Lists all that's worth counting in this figure, with the plainest first.
 fn features(figure: Figure, survey: Survey) -> List<Feature> {
+  claim every feature in result { feature.suits(figure) }
+
   var found: List<Feature> = [:pieces, :holes, :islands]
   landmarks = figure.landmarks()
   for (square, _) in landmarks { found.push(:walls_around(square)) }

@@ -83,8 +83,24 @@ pub fn Figure.squares_short_of(self, target: Figure) -> Int {
   squares.count(square => target.at(square).is_clay and not @at(square).is_clay)
 }
 
+// Whether both figures have their pins and beads on the same squares.
+pub spec fn Figure.has_landmarks_of(self, other: Figure) -> Bool {
+  every square: Square {
+    if @at(square).is_fixed or other.at(square).is_fixed { @at(square) == other.at(square) }
+  }
+}
+
 // The pins and beads, in reading order.
 pub fn Figure.landmarks(self) -> List<(Square, Cell)> {
+  claim every (square, cell) in result { cell == @at(square) and cell.is_fixed }
+  claim every square: Square {
+    if @at(square).is_fixed { result.has((square, @at(square))) }
+  }
+
+  prove every square: Square { squares[square.index()] == square } by {
+    squares_are_in_order(square.index())
+  }
+
   squares.map(square => (square, @at(square))).filter(((_, cell)) => cell.is_fixed)
 }
 

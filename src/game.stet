@@ -2,6 +2,7 @@
 import ./clay { Clay }
 import ./differences { Feature }
 import ./figure { Square }
+import ./invariance
 import ./puzzle { Puzzle }
 import ./refusals
 import ./routes { Route }
@@ -32,6 +33,23 @@ pub type Game {
 
   // A pair is only called out for its puzzle's own difference.
   claim if @called_out is some(feature) { @puzzle.answer == :impossible(feature) }
+
+// Whatever the player has done, the pins and beads are where they were at the start.
+pub proof fn landmarks_stay_put(game: Game) {
+  claim game.clay().figure.has_landmarks_of(game.puzzle.start.figure)
+
+  routes.steps_keep_landmarks(game.trail.here, game.trail.steps, game.trail.goal)
+}
+
+// Whatever the player has done to an impossible pair, its difference is still there to be shown.
+pub proof fn difference_remains(game: Game, feature: Feature) {
+  require game.puzzle.answer == :impossible(feature)
+  claim feature.count(game.clay().figure) != feature.count(game.puzzle.target.figure)
+  claim not game.is_matched()
+
+  landmarks_stay_put(game)
+  invariance.steps_keep_count(game.trail.here, game.trail.steps, game.trail.goal, feature)
+}
 
 pub fn Game.new(take puzzle: Puzzle) -> Game {
   Game { trail: Route.at(puzzle.start), plan: puzzle.route(), puzzle }

@@ -11,7 +11,19 @@ import ./regions {
   RegionId, Survey, outside, place_is_surveyed, region_has_first, regions_are_what_is_joined,
   step_stays_in_region,
 }
+import ./routes { leads }
 import ./topology { Place, far_corner, is_clay, is_step, place_of }
+
+pub proof fn steps_keep_count(from: Clay, steps: [Square], to: Clay, feature: Feature) {
+  require leads(from, steps, to), feature.suits(from.figure)
+  claim feature.count(to.figure) == feature.count(from.figure)
+  decreases steps.size
+
+  if steps.last() is some(next) {
+    move_keeps_count(from, next, feature)
+    steps_keep_count(from.moved(next), steps[..steps.size - 1], to, feature)
+  }
+}
 
 pub proof fn move_keeps_count(clay: Clay, square: Square, feature: Feature) {
   require clay.can_move(square), feature.suits(clay.figure)

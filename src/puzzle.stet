@@ -1,7 +1,9 @@
 // A pair of figures, with the evidence for its answer.
 import ./clay { Clay }
 import ./differences { Feature }
-import ./routes { Route }
+import ./figure { Square }
+import ./invariance
+import ./routes { Route, leads }
 
 pub type Answer = solvable(Route) | impossible(Feature)
 
@@ -15,13 +17,30 @@ pub type Puzzle {
   // from legal moves.
   claim match @answer {
     :solvable(route) => route.here == @start and route.goal == @target
-    :impossible(feature) => feature.count(@start.figure) != feature.count(@target.figure)
+    :impossible(feature) =>
+      feature.suits(@start.figure) and feature.count(@start.figure) != feature.count(@target.figure)
   }
   claim not @start.is_holding and not @target.is_holding
+
+  // Neither the amount of clay nor the pins and beads give the answer away.
+  claim if @answer is :impossible(_) { @start.amount() == @target.amount() }
+  claim @target.figure.has_landmarks_of(@start.figure)
+
+// No legal moves, however many, solve a pair that's called impossible.
+pub proof fn impossible_pair_has_no_route(puzzle: Puzzle, steps: [Square]) {
+  require puzzle.answer is :impossible(_)
+  claim not leads(puzzle.start, steps, puzzle.target)
+
+  if puzzle.answer is :impossible(feature) and leads(puzzle.start, steps, puzzle.target) {
+    invariance.steps_keep_count(puzzle.start, steps, puzzle.target, feature)
+  }
+}
 
 // Returns none if there's nothing to do, or if the route starts or ends with a square in the hand.
 pub fn Puzzle.solvable(title: Str, route: Route) -> Puzzle? {
   if route.here == route.goal or route.here.is_holding or route.goal.is_holding { return none }
+
+  proof routes.steps_keep_landmarks(route.here, route.steps, route.goal)
   Puzzle { title, start: route.here, target: route.goal, answer: :solvable(route) }
 }
 

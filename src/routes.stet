@@ -16,6 +16,17 @@ pub spec fn leads(from: Clay, steps: [Square], to: Clay) -> Bool {
   from.can_move(next) and leads(from.moved(next), steps[..steps.size - 1], to)
 }
 
+// However many moves are made, the pins and beads stay where they are.
+pub proof fn steps_keep_landmarks(from: Clay, steps: [Square], to: Clay) {
+  require leads(from, steps, to)
+  claim to.figure.has_landmarks_of(from.figure)
+  decreases steps.size
+
+  if steps.last() is some(next) {
+    steps_keep_landmarks(from.moved(next), steps[..steps.size - 1], to)
+  }
+}
+
 // A route that's already at its goal.
 pub fn Route.at(goal: Clay) -> Route {
   claim result.here == goal and result.goal == goal and result.steps.is_empty()
