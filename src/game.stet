@@ -115,6 +115,9 @@ pub fn Game.call_out(edit self) {
 pub fn Game.hint(edit self) -> Hint {
   require not @is_matched()
   claim if result is :move(square) { @clay().can_move(square) }
+  claim (result is :move(_)) == (@puzzle.answer is :solvable(_))
+  claim never panics
+  claim terminates
 
   @was_helped = true
   if @puzzle.answer is :impossible(feature) { return :compare(feature) }
@@ -122,4 +125,16 @@ pub fn Game.hint(edit self) -> Hint {
   route = (@plan else panic("a solvable pair has a plan")).shortened()
   @plan = route
   :move(route.next() else panic("the clay isn't at its target yet"))
+}
+
+// A hint's move shortens the way that's left, so following hints finishes a solvable puzzle.
+// Nothing calls this. It's a function only because a claim can't make a call that edits.
+pub fn hint_brings_target_closer(take game: Game) -> Bool {
+  require game.plan is not none, not game.is_matched()
+  claim succeeds and result
+
+  before = game.plan else return false
+  :move(square) = game.hint() else return false
+  game.move(square)
+  game.plan is some(after) and after.steps.size < before.steps.size
 }

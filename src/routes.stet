@@ -58,10 +58,16 @@ pub fn Route.step(edit self, square: Square) {
 // follows this one from there. It's never longer, but it may not be the shortest.
 pub fn Route.shortened(self) -> Route {
   claim result.here == @here and result.goal == @goal
+  claim result.steps.size <= @steps.size
 
   var ending = Route.at(@goal)
-  for square in @steps {
+  for index, square in @steps {
+    invariant ending.goal == @goal and ending.steps.size <= index
+    invariant leads(@here, @steps[index..], ending.here)
+
+    proof steps_limit_differences(@here, @steps[index..], ending.here)
     if ending.walked_straight_to(@here) is some(shorter) { return shorter }
+    proof take_back_final_step(@here, @steps[index..], ending.here)
     ending.step(square)
   }
 
@@ -72,10 +78,15 @@ pub fn Route.shortened(self) -> Route {
 // about. Returns none if that gets stuck.
 fn Route.walked_straight_to(self, wanted: Clay) -> Route? {
   claim if result is some(route) { route.here == wanted and route.goal == @goal }
+  claim if result is some(route) { route.steps.size <= @steps.size + differing(@here, wanted) }
 
   var route = self
   var left = squares.filter(square => @here.figure.at(square) != wanted.figure.at(square))
   while route.here != wanted {
+    invariant route.goal == @goal
+    invariant route.steps.size + left.size <= @steps.size + differing(@here, wanted)
+    decreases left.size
+
     last = route.next() else squares[0]
     square =
       try left.filter(each => route.here.can_move(each)).min_by(each => each.distance_to(last))
@@ -84,4 +95,40 @@ fn Route.walked_straight_to(self, wanted: Clay) -> Route? {
   }
 
   route
+}
+
+spec fn differing(one: Clay, other: Clay) -> Int {
+  squares.count(square => one.figure.at(square) != other.figure.at(square))
+}
+
+// Each step changes one square.
+proof fn steps_limit_differences(from: Clay, steps: [Square], to: Clay) {
+  require leads(from, steps, to)
+  claim differing(to, from) <= steps.size
+  decreases steps.size
+
+  if steps.last() is some(next) {
+    after = from.moved(next)
+    steps_limit_differences(after, steps[..steps.size - 1], to)
+    prove every index, square in squares { square.index() == index } by {
+      figure.squares_are_in_order(index)
+    }
+
+    count_differs_at(
+      squares,
+      next.index(),
+      square => to.figure.at(square) != from.figure.at(square),
+      square => to.figure.at(square) != after.figure.at(square),
+    )
+  }
+}
+
+proof fn take_back_final_step(from: Clay, steps: [Square], to: Clay) {
+  require leads(from, steps, to), steps.size > 0
+  claim to.can_move(steps[0]) and leads(from, steps[1..], to.moved(steps[0]))
+  decreases steps.size
+
+  if steps.size > 1 {
+    take_back_final_step(from.moved(steps[steps.size - 1]), steps[..steps.size - 1], to)
+  }
 }
