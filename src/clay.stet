@@ -49,6 +49,20 @@ pub fn Clay.can_move(self, square: Square) -> Bool {
   not cell.is_fixed and cell.is_clay != @is_holding and is_on_plain_edge(@figure, square)
 }
 
+// Only the hand and the nine squares at a place decide. So the test that no harmless move is
+// refused, which tries each arrangement in the middle of the board, holds everywhere.
+pub proof fn rule_is_local(one: Clay, here: Square, other: Clay, there: Square) {
+  require one.is_holding == other.is_holding, one.figure.at(here) == other.figure.at(there)
+  require every right in -1..=1 {
+    every down in -1..=1 {
+      one.figure.has_clay(here.column + right, here.row + down)
+        == other.figure.has_clay(there.column + right, there.row + down)
+    }
+  }
+
+  claim one.can_move(here) == other.can_move(there)
+}
+
 pub fn Clay.safe_squares(self) -> List<Square> { squares.filter(square => @can_move(square)) }
 
 // Lifts the square, or places the one that's in the hand there.

@@ -10,6 +10,19 @@ pub fn shape_of(figure: Figure) -> Text {
   describe(figure, (-1, -1), edit seen)
 }
 
+// Returns the numbers of pieces and holes, which take turns on the way in from the outside.
+pub fn pieces_and_holes(shape: Str) -> (Int, Int) {
+  var pieces = 0, holes = 0, depth = 0
+  for char in shape.chars {
+    if char == ')' { depth -= 1 }
+    if char != '(' { continue }
+    if depth % 2 == 1 { pieces += 1 } else if depth > 0 { holes += 1 }
+    depth += 1
+  }
+
+  (pieces, holes)
+}
+
 fn symbol(figure: Figure, place: Place) -> Char {
   (x, y) = place
   if 0 <= x < width and 0 <= y < height { figure.cells[y * width + x].symbol } else { '.' }
