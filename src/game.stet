@@ -34,6 +34,14 @@ pub type Game {
   // A pair is only called out for its puzzle's own difference.
   claim if @called_out is some(feature) { @puzzle.answer == :impossible(feature) }
 
+  // The puzzle stays the same, help isn't forgotten, and stars that were won aren't lost.
+  claim every method {
+    @puzzle.start == old @puzzle.start
+      and @puzzle.target == old @puzzle.target
+      and (@was_helped or not old @was_helped)
+      and @best_stars >= old @best_stars
+  }
+
 // Whatever the player has done, the pins and beads are where they were at the start.
 pub proof fn landmarks_stay_put(game: Game) {
   claim game.clay().figure.has_landmarks_of(game.puzzle.start.figure)

@@ -41,6 +41,12 @@ test "a move over par costs a star, and the best result is kept" {
   expect game.trail.move_count() == 4 and game.stars() == 2 and game.best_stars == 3
 }
 
+test "just one move over par costs a star" {
+  var game = drawn_game("####.. ..####", "f7>j7 g7>k7")
+  game.play([at(-1), at(2, 1), at(0), at(3), at(2, 1), at(4)])
+  expect game.puzzle.par() == 2 and game.trail.move_count() == 3 and game.stars() == 2
+}
+
 test "a refused move says why, and changes nothing" {
   var game = slide()
   expect game.move(at(1)) fails :splits

@@ -24,7 +24,9 @@ test "the model agrees with each drawn puzzle" {
 }
 
 test "the model agrees with any kneaded puzzle" (seed: u64, number: Int) {
-  expect_fair(kneaded_puzzle(seed, number))
+  puzzle = kneaded_puzzle(seed, number)
+  expect_fair(puzzle)
+  expect puzzle.start.figure.squares_short_of(puzzle.target.figure) >= 8
 }
 
 test "a seed repeats its puzzles, and another seed has others" {

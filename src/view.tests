@@ -1,6 +1,7 @@
 // A Session runs the view with no terminal.
 import ./figure { Square, squares }
-import ./levels { Level }
+import ./levels
+import ./screens { drawn_app }
 
 const up = "\x1b[A"
 const down = "\x1b[B"
@@ -60,6 +61,33 @@ test "Space lifts and places, and u and r take that back" {
   expect screen_after("u").contains("nothing to undo")
 }
 
+test "Backspace undoes too, and the cursor goes to the square that was taken back" {
+  var app = App.new()
+  expect app.typed(" waa ddd\x7f").contains("Hand: full     Moves: 0")
+  expect app.cursor == Square { column: 6, row: 5 }
+}
+
+test "the row of keys says what Space does now" {
+  expect screen_after("").contains("Space lift") and screen_after(" ").contains("Space place")
+}
+
+test "Tab goes round the safe squares that differ from the target, in reading order" {
+  var app = App.new(), columns = List<Int>()
+  for _ in 0..5 {
+    _ = app.typed("\t")
+    expect app.cursor.row == 6
+    columns.push(app.cursor.column)
+  }
+
+  expect columns == [9, 10, 7, 8, 9]
+}
+
+test "Tab says so if only a detour will help" {
+  // The one spare square holds the clay together.
+  var app = drawn_app("###. #.##")
+  expect app.typed("\t").contains("No safe square gets you closer just now.")
+}
+
 test "a refusal is explained until the next key" {
   expect screen_after("s ").contains("That would make a new hole.")
   expect not screen_after("s s").contains("That would")
@@ -93,14 +121,9 @@ test "calling out a pair that can be solved is a mistake, and the game goes on" 
   expect screen_after("! ").contains("Hand: full")
 }
 
-fn impossible_app(drawing: Str) -> App {
-  puzzle = Level { start_name: "A", target_name: "B", tip: "", drawing }.puzzle()
-  App { game: Game.new(puzzle else panic("it has a difference")) }
-}
-
 // Returns the rows of the two boards that have any text, and the message, with spaces squeezed.
 fn shown_difference(drawing: Str, keys: Str = "") -> List<Text> {
-  var app = impossible_app(drawing)
+  var app = drawn_app(drawing)
   lines =
     app.typed("{keys}!").lines().map(line => line.replace("│  │", "││").words().list().join(" "))
   lines.filter(line => {
@@ -116,6 +139,12 @@ test "a difference in the holes is shown by numbering them, even with a square i
     "Right, it's impossible! Count the holes.",
     "Your clay has 2 and the target has 1, and no move can change that.",
   ]
+}
+
+test "once a pair is called out, the clay stays put" {
+  var app = drawn_app("###. #.##")
+  screen = app.typed("!")
+  expect app.typed("\t h") == screen and app.game.clay() == app.game.puzzle.start
 }
 
 test "a difference in the pins marks them" {
@@ -137,7 +166,7 @@ test "a difference in a bead numbers the walls around it" {
 }
 
 test "a hint for an impossible pair says what to compare" {
-  var app = impossible_app("###. #.##")
+  var app = drawn_app("###. #.##")
   expect app.typed("h").contains("no move will help. Compare the numbers of pieces.")
 }
 
@@ -146,6 +175,29 @@ test "a match shows the moves, the par and the stars" {
   expect screen_after(solve_first).contains("You took 4 moves. Par is 4.")
   expect screen_after("h" + solve_first).contains("It matches! ★★☆")
   expect screen_after("h" + solve_first).contains("You took 4 moves and some help. Par is 4.")
+}
+
+test "a worse match shows its own moves and stars, and the heading keeps the best" {
+  var app = drawn_app("###.. ..###", "g7>j7 h7>k7")
+  expect app.typed("\t ".repeat(4)).contains("You took 2 moves. Par is 2.")
+  expect app.typed("r").contains("From A to B  ★★★")
+
+  // The first square is put down below the others, and has to be moved again.
+  screen = app.typed("\t dds wa \t \t \t ")
+  expect screen.contains("It matches! ★★☆") and screen.contains("You took 3 moves. Par is 2.")
+  expect screen.contains("From A to B  ★★★")
+}
+
+test "nothing on the screen says whether a pair is possible until it's over" {
+  var solvable = drawn_app("###. .###", "g7>j7"), impossible = drawn_app("###. #.##")
+  keys = each("", "a ", "u")
+  (ours, theirs) = (solvable.typed(keys).lines(), impossible.typed(keys).lines())
+  expect ours.filter(line => not line.starts_with("│"))
+    == theirs.filter(line => not line.starts_with("│"))
+}
+
+test "a notice doesn't follow the player to another puzzle" {
+  expect not screen_after("!n").contains("this one can be done")
 }
 
 test "each puzzle is kept as it was left, and the stars add up" {
@@ -167,12 +219,14 @@ test "the help fits, and holds the game still until it's closed" {
   screen = screen_after("?")
   expect help_text.lines().all(line => screen.contains(line)) and screen.contains("Esc back")
   expect screen_after("?hn!?") == screen_after("") and screen_after("? ") == screen_after("")
+  expect screen_after("?\r") == screen_after("") and screen_after("?\x1b[27u") == screen_after("")
 }
 
 test "kneaded puzzles follow the drawn ones, up to the largest number" {
   var app = App.new(levels.all.size, seed: 7)
   screen = app.typed("n")
   expect screen.contains("14. From Lump to") and screen.contains("Kneaded from seed 7.")
+  expect app.game.puzzle.start == App.new(levels.all.size + 1, seed: 7).game.puzzle.start
 
   var last = App.new(Int.max_value(), seed: u64.max_value())
   expect not last.typed("n").contains("…") and last.number == Int.max_value()
@@ -199,5 +253,6 @@ test "q has to be pressed twice in a row if a slip would lose progress" {
   expect quits("q", 80) and quits("q", 20) and quits(" ?q", 80) and quits(solve_first + "q", 80)
   expect not quits(" q", 80) and not quits(" qaq", 80) and quits(" qq", 80)
   expect not quits(" nq", 80) and not quits(solve_first + "nq", 80)
+  expect not quits("nnn!rq", 80)  // There are stars to lose, though no clay has moved.
   expect screen_after(" q").contains("Press q again")
 }
