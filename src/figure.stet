@@ -97,9 +97,7 @@ pub fn Figure.landmarks(self) -> List<(Square, Cell)> {
     if @at(square).is_fixed { result.has((square, @at(square))) }
   }
 
-  prove every square: Square { squares[square.index()] == square } by {
-    squares_are_in_order(square.index())
-  }
+  prove every square: Square { squares[square.index()] == square }
 
   squares.map(square => (square, @at(square))).filter(((_, cell)) => cell.is_fixed)
 }

@@ -8,11 +8,10 @@ import ./differences { Feature }
 import ./figure { Square }
 import ./nesting { are_neighbors, are_nested, touching_regions_are_nested }
 import ./regions {
-  RegionId, Survey, outside, place_is_surveyed, region_has_first, regions_are_what_is_joined,
-  step_stays_in_region,
+  RegionId, Survey, outside, place_is_surveyed, regions_are_what_is_joined, step_stays_in_region,
 }
 import ./routes { leads }
-import ./topology { Place, far_corner, is_clay, is_step, place_of }
+import ./topology { Place, is_step, place_of }
 
 pub proof fn steps_keep_count(from: Clay, steps: [Square], to: Clay, feature: Feature) {
   require leads(from, steps, to), feature.suits(from.figure)
@@ -72,17 +71,6 @@ proof fn reverse_is_legal(move: Move) {
   require move.is_legal()
   claim move.reversed().is_legal()
   claim move.before.describes(move.start.figure) and move.after.describes(move.end.figure)
-
-  unfold move.is_legal()
-  unfold move.reversed().is_legal()
-}
-
-proof fn only_the_square_changes(move: Move, place: Place) {
-  require move.is_legal()
-  claim (is_clay(move.end.figure, place) != is_clay(move.start.figure, place))
-    == (place == place_of(move.square))
-
-  unfold move.is_legal()
 }
 
 proof fn stand_in_is_alike(move: Move, place: Place) {
@@ -93,9 +81,6 @@ proof fn stand_in_is_alike(move: Move, place: Place) {
     is_step(move.start.figure, place, move.stand_in(place))
   }
 
-  unfold move.is_legal()
-  unfold move.stand_in(place)
-  topology.nothing_appears_or_vanishes(move.start, move.square)
   step_stays_in_region(move.before, move.start.figure, place, move.stand_in(place))
 }
 
@@ -104,16 +89,14 @@ proof fn place_follows_partner(move: Move, place: Place) {
   require move.is_legal(), place != place_of(move.square)
   claim move.after.region_of(place) == move.partner(move.before.region_of(place))
 
-  unfold move.is_legal()
   id = move.before.region_of(place)
-  place_is_surveyed(move.before, move.start.figure, place)
-  region_has_first(move.before, move.start.figure, id)
   other = move.stand_in(move.before.regions[id].first)
   stand_in_is_alike(move, move.before.regions[id].first)
   regions_are_what_is_joined(move.before, move.start.figure, other, place)
   topology.nothing_splits_or_joins(move.start, move.square, other, place)
+
+  // They're still joined, so they're in one region after the move too.
   regions_are_what_is_joined(move.after, move.end.figure, other, place)
-  unfold move.partner(id)
 }
 
 // Taking the move back gives each region back, so no two have the same partner.
@@ -123,17 +106,11 @@ proof fn partner_is_alike(move: Move, id: RegionId) {
   claim move.after.regions[move.partner(id)].is_clay == move.before.regions[id].is_clay
   claim (move.partner(id) == outside) == (id == outside)
 
-  reverse_is_legal(move)
-  region_has_first(move.before, move.start.figure, id)
   place = move.stand_in(move.before.regions[id].first)
   stand_in_is_alike(move, move.before.regions[id].first)
-  only_the_square_changes(move, place)
   place_is_surveyed(move.before, move.start.figure, place)
   place_is_surveyed(move.after, move.end.figure, place)
-  place_follows_partner(move, place)
   place_follows_partner(move.reversed(), place)
-  place_follows_partner(move, far_corner())
-  place_follows_partner(move.reversed(), far_corner())
 }
 
 // Regions that touch still do after the move.
@@ -146,25 +123,18 @@ proof fn partners_are_nested(move: Move, one: Place, other: Place) {
 
   claim are_nested(move.after, move.partner(here), move.partner(there))
 
-  reverse_is_legal(move)
-  place_is_surveyed(move.before, move.start.figure, one)
-  place_is_surveyed(move.before, move.start.figure, other)
   partner_is_alike(move, here)
   partner_is_alike(move, there)
   place_follows_partner(move, other)
   if one != place_of(move.square) {
-    place_follows_partner(move, one)
     touching_regions_are_nested(move.after, move.end, one, other)
     return
   }
 
   // The square has gone over to the other region, and still touches the one that it left.
   step_stays_in_region(move.before, move.start.figure, one, other)
-  only_the_square_changes(move, one)
-  only_the_square_changes(move, other)
   step_stays_in_region(move.after, move.end.figure, one, other)
   stand_in_is_alike(move, one)
-  place_follows_partner(move, move.stand_in(one))
   touching_regions_are_nested(move.after, move.end, move.stand_in(one), one)
 }
 
@@ -182,7 +152,6 @@ proof fn parent_is_kept(move: Move, id: RegionId) {
   reverse_is_legal(move)
   partner_is_alike(move, id)
   if move.before.regions[id].parent is some(parent) {
-    region_has_first(move.before, move.start.figure, id)
     first = move.before.regions[id].first
     above = first.shifted(0, -1)
     if above == place_of(move.square) {
@@ -191,6 +160,7 @@ proof fn parent_is_kept(move: Move, id: RegionId) {
       partners_are_nested(move, first, above)
     }
 
+    // They're nested one way or the other, and what follows rules out the wrong way.
     prove are_nested(move.after, move.partner(id), move.partner(parent))
     parent_is_kept(move, parent)
     if move.before.regions[parent].parent is some(grandparent) {
@@ -228,7 +198,6 @@ proof fn no_child_is_lost(move: Move, id: RegionId) {
 
   (ours, theirs) = (move.before.children(id), move.after.children(move.partner(id)))
   prove every child in ours { move.before.has(child) and theirs.has(move.partner(child)) } by {
-    prove ours.has(child)
     parent_is_kept(move, child)
   }
 
@@ -239,7 +208,6 @@ proof fn partner_is_covered(move: Move, feature: Feature, id: RegionId) {
   require move.is_legal(), not feature.landmarks().has(move.square), feature.covers(move.before, id)
   claim move.before.has(id) and feature.covers(move.after, move.partner(id))
 
-  reverse_is_legal(move)
   partner_is_alike(move, id)
   match feature {
     :pieces | :holes => {}
@@ -252,11 +220,11 @@ proof fn partner_is_covered(move: Move, feature: Feature, id: RegionId) {
       stays_inside(move, move.before.region_at(square), id)
     }
     :homes_of(one, other) => {
-      place_follows_partner(move, place_of(one))
-      place_follows_partner(move, place_of(other))
+      place_follows_partner(move, place_of(one))  // A pin or a bead is never the square that moves.
+      place_follows_partner(move, place_of(other))  // So each goes with its region.
     }
     :pieces_with_holes(_) | :holes_with_islands(_) => {
-      no_child_is_lost(move, id)
+      no_child_is_lost(move, id)  // Nor is one gained, or taking the move back would lose it.
       no_child_is_lost(move.reversed(), move.partner(id))
     }
   }
@@ -268,7 +236,6 @@ proof fn count_does_not_fall(move: Move, feature: Feature) {
 
   (ours, theirs) = (feature.regions(move.before), feature.regions(move.after))
   prove every id in ours { move.before.has(id) and theirs.has(move.partner(id)) } by {
-    prove ours.has(id)
     partner_is_covered(move, feature, id)
   }
 

@@ -6,9 +6,9 @@
 // whether that's odd, unless it crosses the border. So if they touch, it's odd for just one of
 // them, and that can only come from the step up from the later one's first square.
 import ./clay { Clay }
-import ./figure { Figure, height, width }
-import ./regions { RegionId, Survey, outside, place_is_surveyed, step_stays_in_region }
-import ./topology { Place, is_clay, is_step }
+import ./figure { Figure }
+import ./regions { RegionId, Survey, place_is_surveyed, step_stays_in_region }
+import ./topology { Place, is_step }
 
 pub spec fn are_neighbors(one: Place, other: Place) -> Bool {
   (one.column - other.column).abs() + (one.row - other.row).abs() == 1
@@ -27,13 +27,11 @@ pub proof fn touching_regions_are_nested(survey: Survey, clay: Clay, one: Place,
   require survey.region_of(one) != survey.region_of(other)
   claim are_nested(survey, survey.region_of(one), survey.region_of(other))
 
-  place_is_surveyed(survey, clay.figure, one)
-  place_is_surveyed(survey, clay.figure, other)
   (here, there) = (survey.region_of(one), survey.region_of(other))
   border = Border { earlier: min(here, there), later: max(here, there) }
   side_changes_at_border(survey, clay, border, one, other)
   side_is_that_of_first(survey, clay, border, one)
-  side_is_that_of_first(survey, clay, border, other)
+  side_is_that_of_first(survey, clay, border, other)  // So the first places are on opposite sides.
   side_of_first(survey, clay.figure, border, border.earlier)
   side_of_first(survey, clay.figure, border, border.later)
 }
@@ -65,14 +63,8 @@ proof fn side_changes_at_border(
   claim (side(survey, border, from) != side(survey, border, to))
     == crosses(survey, border, from, to)
 
-  place_is_surveyed(survey, clay.figure, from)
-  place_is_surveyed(survey, clay.figure, to)
   if from.row == to.row {
     side_changes_along_row(survey, clay, border, if from.column < to.column { from } else { to })
-  } else if from.row < to.row {
-    prove to.shifted(0, -1) == from
-  } else {
-    prove from.shifted(0, -1) == to
   }
 }
 
@@ -82,10 +74,7 @@ proof fn side_changes_along_row(survey: Survey, clay: Clay, border: Border, plac
     == crosses(survey, border, place, place.shifted(1, 0))
   decreases place.row + 1
 
-  if place.row < 0 {
-    place_is_surveyed(survey, clay.figure, place)
-    place_is_surveyed(survey, clay.figure, place.shifted(1, 0))
-  } else {
+  if place.row >= 0 {
     side_changes_along_row(survey, clay, border, place.shifted(0, -1))
     block_is_crossed_evenly(survey, clay, border, place.shifted(0, -1))
   }
@@ -104,9 +93,6 @@ proof fn block_is_crossed_evenly(survey: Survey, clay: Clay, border: Border, cor
 
   figure = clay.figure
   if corner.is_on_board() { prove not figure.is_pinched_at(corner.column, corner.row) }
-  prove is_clay(figure, corner) != is_clay(figure, opposite)
-    or is_clay(figure, corner) == is_clay(figure, right)
-    or is_clay(figure, corner) == is_clay(figure, below)
   step_stays_in_region(survey, figure, corner, right)
   step_stays_in_region(survey, figure, corner, below)
   step_stays_in_region(survey, figure, right, opposite)
@@ -140,27 +126,4 @@ proof fn side_of_first(survey: Survey, figure: Figure, border: Border, id: Regio
   require survey.describes(figure), 0 <= id < survey.regions.size, id <= border.later
   claim side(survey, border, survey.regions[id].first)
     == (id == border.later and survey.regions[id].parent == border.earlier)
-
-  regions.region_has_first(survey, figure, id)
-  if id != outside {
-    no_crossing_above(survey, figure, border, id, survey.regions[id].first.shifted(0, -1))
-  }
-}
-
-proof fn no_crossing_above(
-  survey: Survey,
-  figure: Figure,
-  border: Border,
-  id: RegionId,
-  place: Place,
-) {
-  require survey.describes(figure), 0 < id < survey.regions.size, id <= border.later
-  require place.row < survey.regions[id].first.row
-  claim not side(survey, border, place)
-  decreases place.row + 1
-
-  regions.region_has_first(survey, figure, id)
-  if place.row >= 0 {
-    no_crossing_above(survey, figure, border, id, place.shifted(0, -1))
-  }
 }

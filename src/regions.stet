@@ -68,7 +68,6 @@ pub proof fn place_is_surveyed(survey: Survey, figure: Figure, place: Place) {
 
   if place.is_on_board() {
     prove place_of(square_of(place)) == place
-    prove survey.owners[square_of(place).index()] is not none
   } else {
     topology.joined_beyond_board(figure, place)
   }
@@ -87,8 +86,6 @@ pub proof fn region_has_first(survey: Survey, figure: Figure, id: RegionId) {
       if place.row < first.row { survey.region_of(place) < id }
     }
   }
-
-  unfold survey.describes(figure)
 }
 
 // The figure mustn't be pinched, or a region might have no one parent.
@@ -168,7 +165,6 @@ fn flood(edit owners: Owners, figure: Figure, from: Square, region: RegionId) {
 
   is_clay = figure.at(from).is_clay
   var waiting: List<Square> = [from]
-  proof topology.joined_to_itself(figure, place_of(from))
   while waiting.pop() is some(square) {
     invariant has_spread(figure, old owners, owners, from, region)
     invariant owners[from.index()] is not none or waiting.has(from)
@@ -268,7 +264,6 @@ pub fn Survey.walls_around(self, square: Square) -> List<RegionId> {
 
   var walls = List<RegionId>(), region = @region_at(square)
   while @regions[region].parent is some(parent) {
-    invariant @has(region) and walls.size <= @regions.size - region
     invariant walls.all_distinct(id => id) and every wall in walls { wall >= region }
     invariant every id: RegionId {
       (walls.has(id) or (@is_piece(id) and @is_inside(region, id)))

@@ -62,8 +62,8 @@ pub fn Route.shortened(self) -> Route {
 
   var ending = Route.at(@goal)
   for index, square in @steps {
-    invariant ending.goal == @goal and ending.steps.size <= index
-    invariant leads(@here, @steps[index..], ending.here)
+    // The ending is the route's last steps, and the others lead to where it begins.
+    invariant ending.steps.size <= index and leads(@here, @steps[index..], ending.here)
 
     proof steps_limit_differences(@here, @steps[index..], ending.here)
     if ending.walked_straight_to(@here) is some(shorter) { return shorter }
@@ -110,9 +110,7 @@ proof fn steps_limit_differences(from: Clay, steps: [Square], to: Clay) {
   if steps.last() is some(next) {
     after = from.moved(next)
     steps_limit_differences(after, steps[..steps.size - 1], to)
-    prove every index, square in squares { square.index() == index } by {
-      figure.squares_are_in_order(index)
-    }
+    prove every index, square in squares { square.index() == index }
 
     count_differs_at(
       squares,

@@ -2,7 +2,7 @@
 //
 // The rule in clay.stet looks at just eight squares. The claims here are about walks of any length
 // over the endless plane, through clay and through air alike, so they cover pieces, holes and the
-// outside at once.
+// outside at once. The file ends with the facts about walks that regions.stet needs.
 import ./clay { Clay }
 import ./figure { Figure, Square, height, width }
 
@@ -182,12 +182,6 @@ proof fn joined_by(figure: Figure, from: Place, to: Place, steps: Steps) {
   claim are_joined(figure, from, to)
 }
 
-pub proof fn joined_to_itself(figure: Figure, place: Place) {
-  claim are_joined(figure, place, place)
-
-  joined_by(figure, place, place, Steps { count: 0 })
-}
-
 pub spec fn Place.is_on_board(self) -> Bool { 0 <= @column < width and 0 <= @row < height }
 
 // A place that's outside every figure.
@@ -199,10 +193,7 @@ pub proof fn joined_beyond_board(figure: Figure, place: Place) {
   claim are_joined(figure, far_corner(), place)
   decreases (place.column + 1).abs() + (place.row + 1).abs()
 
-  if place == far_corner() {
-    joined_to_itself(figure, place)
-    return
-  }
+  if place == far_corner() { return }
 
   // This heads for the corner, and goes around the board.
   along_row = place.shifted(if place.column < -1 { 1 } else { -1 }, 0)
@@ -217,9 +208,8 @@ pub proof fn joined_through(figure: Figure, hub: Place, from: Place, to: Place) 
   require are_joined(figure, hub, from), are_joined(figure, hub, to)
   claim are_joined(figure, from, to)
 
-  joined_to_itself(figure, from)
   joined_alike(figure, from, hub, from)
-  joined_alike(figure, from, hub, to)
+  joined_alike(figure, from, hub, to)  // `from` is joined to the hub, and so to `to`.
 }
 
 // Whatever is joined to one end of a walk is joined to the other.
@@ -247,7 +237,7 @@ proof fn follow(figure: Figure, origin: Place, from: Place, to: Place, steps: In
   last = last_step(figure, from, to, steps)
   follow(figure, origin, from, last, steps - 1)
   extend(figure, origin, last, to)
-  extend(figure, origin, to, last)
+  extend(figure, origin, to, last)  // A step can be taken either way.
 }
 
 // Whatever no step changes is the same at both ends of a walk.

@@ -119,7 +119,6 @@ pub proof fn step_stays_in_region(survey: Survey, figure: Figure, from: Place, t
   require survey.describes(figure)
   claim if is_step(figure, from, to) { survey.region_of(from) == survey.region_of(to) }
 
-  unfold survey.describes(figure)
   if from.is_on_board() { prove place_of(square_of(from)) == from }
   if to.is_on_board() { prove place_of(square_of(to)) == to }
 }
