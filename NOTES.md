@@ -28,3 +28,4 @@
 - About three kneaded puzzles in ten are impossible.
 - Any puzzle can be skipped, and each is kept as it was left. Nothing is saved after the program ends.
 - So in the middle of a puzzle, q has to be pressed twice once there's any progress to lose.
+  On the help page, or in a terminal that's too small, once is enough.
