@@ -67,6 +67,11 @@ test "Backspace undoes too, and the cursor goes to the square that was taken bac
   expect app.cursor == Square { column: 6, row: 5 }
 }
 
+test "u takes back a Space that was pressed twice by mistake" {
+  expect screen_after(" waa  u") == screen_after(" waa ")
+  expect screen_after("  u") == screen_after(" ")
+}
+
 test "the row of keys says what Space does now" {
   expect screen_after("").contains("Space lift") and screen_after(" ").contains("Space place")
 }
