@@ -135,6 +135,16 @@ pub fn Game.hint(edit self) -> Hint {
   :move(route.next() else panic("the clay isn't at its target yet"))
 }
 
+// Undo takes back exactly the step that was just made, whichever it was. Nothing calls this.
+pub fn undo_takes_back_step(take game: Game, square: Square) -> Bool {
+  require game.clay().can_move(square)
+  claim succeeds and result
+
+  before = game.clay()
+  game.move(square)
+  game.undo() == square and game.clay() == before
+}
+
 // A hint's move shortens the way that's left, so following hints finishes a solvable puzzle.
 // Nothing calls this. It's a function only because a claim can't make a call that edits.
 pub fn hint_brings_target_closer(take game: Game) -> Bool {

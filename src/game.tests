@@ -60,6 +60,37 @@ test "undo takes back a placement, and then its lift" {
   expect game.undo() == at(0) and game.clay() == game.puzzle.start
 }
 
+type Action = step(u8) | step_again | follow_hint | undo | start_over
+
+test "undo goes back through each position and its count of moves" (actions: List<Action>) {
+  var game = game_of(levels.all[0]), past = List<(Square, Clay, Int)>()
+  for action in actions + List.filled(actions.size + 1, Action.undo) {
+    safe = game.clay().safe_squares()
+    square = match action {
+      :step(choice) => safe[choice % safe.size]
+      :step_again => (past.last() else continue).0
+      :follow_hint => {
+        if game.is_matched() { continue }
+        :move(hinted) = game.hint() else panic("the level is solvable")
+        hinted
+      }
+      :undo => {
+        undone = game.undo()
+        expect undone.map(last => (last, game.clay(), game.trail.move_count())) == past.pop()
+        continue
+      }
+      :start_over => {
+        game.start_over()
+        past.clear()
+        continue
+      }
+    }
+
+    past.push((square, game.clay(), game.trail.move_count()))
+    game.move(square)
+  }
+}
+
 test "a wrong call costs a star, even after starting over" {
   var game = slide()
   game.call_out()
