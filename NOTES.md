@@ -19,7 +19,8 @@
 
 ## Other rules
 - Everything beyond the board's edge is air, so clay can't trap a hole against the edge.
-- A move is a lift and its placement. Taking either back, by undo or by hand, isn't counted.
+- A move is a lift and its placement. Taking back the latest, by undo or by hand, comes off the count.
+- Undo takes back one press of Space, even one that took back the press before it.
 - Par is the length of the route that the puzzle came with, which may not be the shortest. It's shown
   only after a match, since it would give away that the pair is possible.
 - A hint or a wrong call costs its star for the rest of the session, even after a restart.

@@ -5,7 +5,7 @@ import ./figure { Square }
 import ./invariance
 import ./puzzle { Puzzle }
 import ./refusals
-import ./routes { Route }
+import ./routes { Route, leads }
 
 pub const max_stars = 3
 
@@ -13,8 +13,10 @@ pub type Hint = move(Square) | compare(Feature)
 
 pub type Game {
   pub readonly puzzle: Puzzle,
-  // The way back to the start.
+  // The way back to the start. It counts the moves, so it omits a step that's taken straight back.
   pub readonly trail: Route,
+  // Each lift and placement that undo can take back, including those that the trail leaves out.
+  history: List<Square> = [],
   // The way on to the target, if there is one.
   plan: Route?,
   // The difference, once the player has called the pair out.
@@ -24,7 +26,7 @@ pub type Game {
   pub readonly best_stars: Int = 0,
 }
   // The clay got where it is by legal moves, and there's as much of it as there was at the start.
-  claim @trail.goal == @puzzle.start
+  claim @trail.goal == @puzzle.start and leads(@trail.here, @history, @puzzle.start)
   claim @trail.here.amount() == @puzzle.start.amount()
 
   // Whatever the player has done, a pair that was solvable still is.
@@ -86,19 +88,24 @@ pub fn Game.move(edit self, square: Square) {
   }
 
   if not @trail.here.can_move(square) { fail refusals.explain(@trail.here, square) }
-  @step(square)
+  @step(square, history: @history + [square])
 }
 
 // Takes back the last lift or placement, and returns its square.
 pub fn Game.undo(edit self) -> Square? {
-  square = try @trail.next()
-  @step(square)
+  // Undo only runs out at the start.
+  claim if result is none { @clay() == @puzzle.start }
+
+  square = try @history.last()
+  @step(square, history: @history[..@history.size - 1])
   square
 }
 
-fn Game.step(edit self, square: Square) {
+fn Game.step(edit self, square: Square, take history: List<Square>) {
   proved require @trail.here.can_move(square)
+  proved require leads(@trail.here.moved(square), history, @puzzle.start)
 
+  @history = history
   @trail.step(square)
   if edit @plan is some(route) { route.step(square) }
   @best_stars = max(@best_stars, @stars())
