@@ -97,6 +97,13 @@ test "the boards are right with the cursor on each kind of square, and after a m
   expect app.game.is_matched()
 }
 
+test "the target's cursor doesn't call a square safe that Space refuses" {
+  var app = App.new()
+  screen = look(edit app, "s ")
+  expect screen.message() == ["That would make a new hole."]
+  expect screen.board(:target)[app.cursor.index()].text == "]["
+}
+
 test "the boards stay right, whatever is played on a drawn or a kneaded puzzle" (seed: u32) {
   var rng = random.new(seed)
   var app = App.new(rng.between(1, levels.all.size + 3), seed: u64(seed))
