@@ -13,6 +13,9 @@ pub const rows = figure.height
 
 pub data Tile { text: Text, style: Style }
 
+// Whether the tile has either of the marks that the legend and the help call safe.
+spec fn Tile.looks_safe(self) -> Bool { @text == "::" or @text == "[]" }
+
 const terracotta: Color = :numbered(173)
 const sand: Color = :numbered(223)
 const umber: Color = :numbered(94)
@@ -42,7 +45,7 @@ pub const bead_tile = inked("()", turquoise)
 const air_tile = Tile { text: "  ", style: Style {} }
 
 fn plain_tile(figure: Figure, square: Square) -> Tile {
-  claim result.style.reverse == figure.at(square).is_clay and result.text != safe_mark
+  claim result.style.reverse == figure.at(square).is_clay and not result.looks_safe()
 
   match figure.at(square) {
     :air => air_tile
@@ -54,7 +57,7 @@ fn plain_tile(figure: Figure, square: Square) -> Tile {
 
 // A square of the player's board, which shows how it differs from the target and if it can move.
 fn working_tile(clay: Clay, target: Figure, square: Square) -> Tile {
-  claim (result.text == safe_mark) == clay.can_move(square)
+  claim if clay.can_move(square) { result.text == safe_mark } else { not result.looks_safe() }
 
   // Clay looks like clay and air doesn't, whatever the target has there.
   claim result.style.reverse == clay.figure.at(square).is_clay
@@ -82,6 +85,14 @@ fn cursor_tile(clay: Clay, cursor: Square) -> Tile {
   if clay.figure.at(cursor).is_clay { solid(text, color) } else { inked(text, color) }
 }
 
+// The target has a copy of the cursor in its own colors, to help the eye between the boards.
+fn target_cursor_tile(clay: Clay, target: Figure, cursor: Square) -> Tile {
+  claim result.looks_safe() == clay.can_move(cursor)
+  claim result.style.reverse == target.at(cursor).is_clay
+
+  Tile { ..plain_tile(target, cursor), text: "[]" }
+}
+
 fn put(edit frame: Frame, square: Square, tile: Tile) {
   frame.put(2 * square.column, square.row, tile.text, tile.style)
 }
@@ -95,10 +106,9 @@ pub fn draw_work(edit frame: Frame, clay: Clay, target: Figure, cursor: Square) 
   put(edit frame, cursor, cursor_tile(clay, cursor))
 }
 
-// The target has a faint copy of the cursor, to help the eye from one board to the other.
-pub fn draw_target(edit frame: Frame, target: Figure, cursor: Square) {
+pub fn draw_target(edit frame: Frame, clay: Clay, target: Figure, cursor: Square) {
   draw_figure(edit frame, target)
-  put(edit frame, cursor, Tile { ..plain_tile(target, cursor), text: "[]" })
+  put(edit frame, cursor, target_cursor_tile(clay, target, cursor))
 }
 
 // Numbers the regions that count toward the feature, and grays the rest of the clay.

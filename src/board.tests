@@ -22,7 +22,7 @@ table plain_text(cell: Cell) -> Str {
 fn expect_figure(screen: Screen, tiles: [Tile], figure: Figure, cursor: Square?) {
   for index, square in squares {
     expect_cell(tiles[index], figure.at(square), screen)
-    expect tiles[index].text == if square == cursor { "[]" } else { plain_text(figure.at(square)) }
+    if square != cursor { expect tiles[index].text == plain_text(figure.at(square)) }
   }
 }
 
@@ -67,6 +67,8 @@ fn expect_boards(edit app: App, keys: Str = "") {
   } else {
     expect_work(screen, app)
     expect_figure(screen, screen.board(:target), target, app.cursor)
+    expect screen.board(:target)[app.cursor.index()].text
+      == if does_space_move(app, app.cursor) { "[]" } else { "][" }
   }
 }
 

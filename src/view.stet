@@ -96,7 +96,7 @@ fn boards(app: App) {
     board_panel("Target", (edit frame) => board.draw_figure(edit frame, target))
   } else {
     board_panel("Your clay", (edit frame) => board.draw_work(edit frame, clay, target, app.cursor))
-    board_panel("Target", (edit frame) => board.draw_target(edit frame, target, app.cursor))
+    board_panel("Target", (edit frame) => board.draw_target(edit frame, clay, target, app.cursor))
   }
 }
 
