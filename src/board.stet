@@ -90,7 +90,7 @@ fn target_cursor_tile(clay: Clay, target: Figure, cursor: Square) -> Tile {
   claim result.looks_safe() == clay.can_move(cursor)
   claim result.style.reverse == target.at(cursor).is_clay
 
-  Tile { ..plain_tile(target, cursor), text: "[]" }
+  Tile { ..plain_tile(target, cursor), text: cursor_tile(clay, cursor).text }
 }
 
 fn put(edit frame: Frame, square: Square, tile: Tile) {
