@@ -1,4 +1,5 @@
 // These read the boards off the whole screen, so they also check what the view passes to them.
+import colors { ColorSupport }
 import random
 import ./app { App }
 import ./drawings { square_in }
@@ -79,6 +80,26 @@ test "the legend has the marks that README.md and the boards use" {
   expect meanings.map(meaning => screen.legend(meaning).text) == ["::", "  ", "░░", "><", "()"]
   expect meanings.map(meaning => screen.legend(meaning).style.reverse)
     == [true, true, false, true, false]
+}
+
+fn each_palette() -> ColorSupport { each(ColorSupport.ansi256, :ansi16, :no_color) }
+
+// What a terminal with this palette is sent for the tile. A blank can't be seen to be bold or dim.
+fn seen_as(tile: Tile, palette: ColorSupport) -> Text {
+  style = if tile.text.is_blank() {
+    Style { ..tile.style, bold: false, dim: false }
+  } else {
+    tile.style
+  }
+
+  tui.format_runs([tui.Run { text: tile.text, style }], palette)
+}
+
+test "clay that should stay doesn't look like the legend's spare clay, on any terminal" {
+  var app = App.new()
+  (screen, palette) = (look(edit app), each_palette())
+  inside_brick = screen.board(:work)[Square { column: 8, row: 7 }.index()]
+  expect seen_as(inside_brick, palette) != seen_as(screen.legend("spare"), palette)
 }
 
 test "each level shows its clay, its safe squares and its target, with either hand" {
