@@ -102,6 +102,27 @@ test "clay that should stay doesn't look like the legend's spare clay, on any te
   expect seen_as(inside_brick, palette) != seen_as(screen.legend("spare"), palette)
 }
 
+test "squares that look alike mean the same, on any terminal" {
+  var app = App.new(), meanings = Map<Text, (Cell, Cell, Bool)>()
+  palette = each_palette()
+  for _ in levels.all {
+    for keys in ["", "\t "] {
+      tiles = look(edit app, keys).board(:work)
+      (clay, target) = (app.game.clay(), app.game.puzzle.target.figure)
+      for index, square in squares {
+        if square == app.cursor { continue }
+        meaning = (clay.figure.at(square), target.at(square), clay.can_move(square))
+        expect meanings.get_or_insert(seen_as(tiles[index], palette), meaning) == meaning
+      }
+    }
+
+    app.turn(1)
+  }
+
+  // Pins and beads, and clay or air that matches the target or not, and is safe or not.
+  expect meanings.size == 10
+}
+
 test "each level shows its clay, its safe squares and its target, with either hand" {
   var app = App.new(each(1..=levels.all.size))
   expect_boards(edit app)
