@@ -27,6 +27,7 @@
 - A hint for an impossible pair says what to compare.
 - An impossible pair always has the same amount of clay, pins and beads on both sides.
 - About three kneaded puzzles in ten are impossible.
+- Each kind of square looks different with 16 colors or none, so spare clay is also underlined.
 - Any puzzle can be skipped, and each is kept as it was left. Nothing is saved after the program ends.
 - So in the middle of a puzzle, q has to be pressed twice once there's any progress to lose.
   On the help page, or in a terminal that's too small, once is enough.

@@ -1,7 +1,7 @@
 // Draws a board. Each square is two columns wide, so that it looks square.
 //
-// Clay is drawn in reverse video and each mark has its own text, so the game can be played without
-// colors.
+// Clay is drawn in reverse video, spare clay is underlined and each other mark has its own text, so
+// the game can be played without colors.
 import extra/tui { Color, Frame, Style }
 import ./clay { Clay }
 import ./differences { Feature }
@@ -17,7 +17,7 @@ pub data Tile { text: Text, style: Style }
 spec fn Tile.looks_safe(self) -> Bool { @text == "::" or @text == "[]" }
 
 const terracotta: Color = :numbered(173)
-const sand: Color = :numbered(223)
+const sand: Color = :numbered(222)
 const umber: Color = :numbered(94)
 const charcoal: Color = :numbered(237)
 const steel: Color = :numbered(110)
@@ -34,10 +34,14 @@ fn solid(text: Str, color: Color) -> Tile {
   Tile { text, style: Style { color, background: :numbered(16), reverse: true } }
 }
 
+fn spare(text: Str) -> Tile {
+  Tile { text, style: Style { ..solid(text, sand).style, underline: true } }
+}
+
 fn inked(text: Str, color: Color) -> Tile { Tile { text, style: Style { color, bold: true } } }
 
 pub const clay_tile = solid("  ", terracotta)
-pub const spare_tile = solid("  ", sand)
+pub const spare_tile = spare("  ")
 pub const wanted_tile = Tile { text: "░░", style: Style { color: umber } }
 pub const safe_tile = solid(safe_mark, terracotta)
 pub const pin_tile = solid("><", steel)
@@ -64,7 +68,7 @@ fn working_tile(clay: Clay, target: Figure, square: Square) -> Tile {
 
   is_safe = clay.can_move(square)
   match (clay.figure.at(square), target.at(square)) {
-    (:clay, :air) => if is_safe { solid(safe_mark, sand) } else { spare_tile }
+    (:clay, :air) => if is_safe { spare(safe_mark) } else { spare_tile }
     (:clay, _) if is_safe => safe_tile
     (:air, :clay) if is_safe => Tile {
       text: safe_mark,
