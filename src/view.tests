@@ -116,6 +116,15 @@ test "the squares that are marked are exactly those that Space moves" (keys: Lis
   }
 }
 
+test "the first tip says to place clay on the kind of square that takes it" {
+  var app = App.new()
+  screen = app.typed(" ")
+  (_, some(advice)) = app.tip().cut_text("place") else panic("it doesn't say how to place")
+  mark = if advice.contains("shaded") { "░░" } else { "::" }
+  named = squares.filter(square => tile_text(screen, square) == mark)
+  expect not named.is_empty() and named.all(square => app.game.clay().can_move(square))
+}
+
 test "h moves the cursor to a step toward the target" {
   expect screen_after("h").contains("Hint: press Space here.")
   expect screen_after("h ".repeat(8)).contains("It matches")
