@@ -42,7 +42,7 @@ pub const all: List<Level> = [
   Level {
     start_name: "Brick",
     target_name: "Boot",
-    tip: "Lift a dotted square with Space, and place it on a shaded one.",
+    tip: "Fill the shaded area. Space lifts or places clay on any dotted square.",
     drawing: """
       ......   ##....
       ......   ##....
