@@ -26,9 +26,9 @@ pub fn kneaded_puzzle(seed: u64, number: Int) -> Puzzle {
   loop {
     (name, target) = choose_target(edit rng)
     title = "From Lump to {name}"
-    made = if is_impossible {
-      torn_lump(target, is_subtle, edit rng).map(lump => Puzzle.impossible(title, lump, target))
-        else none
+    made: Puzzle? = if is_impossible {
+      lump = torn_lump(target, is_subtle, edit rng) else continue
+      Puzzle.impossible(title, lump, target) else panic("kneading can't mend a tear")
     } else {
       Puzzle.solvable(title, knead(target, pushes, edit rng).shortened())
     }
