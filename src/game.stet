@@ -112,6 +112,8 @@ fn Game.step(edit self, square: Square, take history: List<Square>) {
 }
 
 pub fn Game.start_over(edit self) {
+  claim @clay() == @puzzle.start and @trail.move_count() == 0 and @called_out is none
+
   self = Game { ..Game.new(@puzzle), was_helped: @was_helped, best_stars: @best_stars }
 }
 
@@ -146,6 +148,7 @@ pub fn Game.hint(edit self) -> Hint {
 pub fn undo_takes_back_step(take game: Game, square: Square) -> Bool {
   require game.clay().can_move(square)
   claim succeeds and result
+  claim never panics
 
   before = game.clay()
   game.move(square)
@@ -157,6 +160,7 @@ pub fn undo_takes_back_step(take game: Game, square: Square) -> Bool {
 pub fn hint_brings_target_closer(take game: Game) -> Bool {
   require game.plan is not none, not game.is_matched()
   claim succeeds and result
+  claim never panics
 
   before = game.plan else return false
   :move(square) = game.hint() else return false
