@@ -176,6 +176,10 @@ fn shown_difference(drawing: Str) -> Text {
   var app = drawn_app(drawing)
   screen = look(edit app, "!")
   sides = [screen.board(:work), screen.board(:target)]
+  for tiles in sides {
+    expect tiles.all(tile => (tile.style.color == red) == tile.text.starts_with("@"))
+  }
+
   one_side = drawing.lines().map(line => line.cut(' ').0).join(" ")
   var lines = List<Text>()
   for row, symbols in one_side.words().list() {
