@@ -8,6 +8,12 @@
   empty square that can't be covered. Neither ever moves, so a hole has to keep hold of its bead.
 - **How far may a square travel?** Here it's lifted from any edge and placed on any edge, even that
   of another piece. So the total amount of clay is fixed, but one piece's share isn't.
+- **Should q always ask before it loses progress?** Here it asks only in the middle of a puzzle, where
+  a slip from w or a is likely. Anywhere else, one press loses every star and unfinished puzzle.
+- **Should r ask first, or should u take a restart back?** Here one press clears the puzzle's moves
+  for good, though r is close to d.
+- **Should a hint take the shortest way?** Here hints always finish, but may first take back much of
+  my work. In puzzle 12, with 12 squares left to fill, they've taken 63 moves, where par is 44.
 
 ## Rules that must always hold
 1. The amount of clay never changes, counting the square in my hand.
@@ -26,8 +32,9 @@
 - A hint or a wrong call costs its star for the rest of the session, even after a restart.
 - A hint for an impossible pair says what to compare.
 - An impossible pair always has the same amount of clay, pins and beads on both sides.
-- About three kneaded puzzles in ten are impossible.
+- About three kneaded puzzles in ten are impossible. Those take longer to make, so a rare pause after
+  n can give one away.
 - Each kind of square looks different with 16 colors or none, so spare clay is also underlined.
 - Any puzzle can be skipped, and each is kept as it was left. Nothing is saved after the program ends.
 - So in the middle of a puzzle, q has to be pressed twice once there's any progress to lose.
-  On the help page, or in a terminal that's too small, once is enough.
+  Once it's over, on the help page, or in a terminal that's too small, once is enough.

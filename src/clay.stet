@@ -49,8 +49,8 @@ pub fn Clay.can_move(self, square: Square) -> Bool {
   not cell.is_fixed and cell.is_clay != @is_holding and is_on_plain_edge(@figure, square)
 }
 
-// Only the hand and the nine squares at a place decide. So the test that no harmless move is
-// refused, which tries each arrangement in the middle of the board, holds everywhere.
+// Only the hand and the nine squares at a place decide, so a test can try every case of the rule.
+// It isn't proved that a move which harms those nine squares harms every figure that has them.
 pub proof fn rule_is_local(one: Clay, here: Square, other: Clay, there: Square) {
   require one.is_holding == other.is_holding, one.figure.at(here) == other.figure.at(there)
   require every right in -1..=1 {
