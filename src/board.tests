@@ -5,7 +5,7 @@ import ./app { App }
 import ./drawings { square_in }
 import ./figure { Cell }
 import ./levels
-import ./screens { Screen, drawn_app, look }
+import ./screens { Panel, Screen, drawn_app, look }
 
 // Clay is whatever is in reverse video, as it is on a terminal without colors.
 fn expect_cell(tile: Tile, cell: Cell, screen: Screen) {
@@ -121,6 +121,21 @@ test "squares that look alike mean the same, on any terminal" {
 
   // Pins and beads, and clay or air that matches the target or not, and is safe or not.
   expect meanings.size == 10
+}
+
+test "both boards show the pin or the bead that a puzzle opens on" {
+  (number, mark, refusal) = each(
+    (10, "><", "That square is pinned down."),
+    (12, "()", "That's a bead. It can't be moved or covered."),
+  )
+  var app = App.new(number)
+  (screen, middle, palette) = (look(edit app), Square { column: 8, row: 6 }, each_palette())
+  expect app.cursor == middle
+  for panel in Panel.all { expect screen.board(panel)[middle.index()].text == mark }
+
+  expect look(edit app, " ").message() == [refusal]
+  expect seen_as(look(edit app, "a").board(:work)[middle.index()], palette)
+    != seen_as(screen.board(:work)[middle.index()], palette)
 }
 
 test "each level shows its clay, its safe squares and its target, with either hand" {
