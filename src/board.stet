@@ -5,7 +5,7 @@
 import extra/tui { Color, Frame, Style }
 import ./clay { Clay }
 import ./differences { Feature }
-import ./figure { Figure, Square, squares }
+import ./figure { Cell, Figure, Square, squares }
 import ./regions { Survey }
 
 pub const columns = 2 * figure.width
@@ -15,6 +15,11 @@ pub data Tile { text: Text, style: Style }
 
 // Whether the tile has either of the marks that the legend and the help call safe.
 spec fn Tile.looks_safe(self) -> Bool { @text == "::" or @text == "[]" }
+
+// Whether the tile has the legend's mark for a pin or a bead just if the cell is one.
+spec fn Tile.shows_landmark_of(self, cell: Cell) -> Bool {
+  (@text == "><") == (cell == :pin) and (@text == "()") == (cell == :bead)
+}
 
 const terracotta: Color = :numbered(173)
 const sand: Color = :numbered(222)
@@ -50,6 +55,7 @@ const air_tile = Tile { text: "  ", style: Style {} }
 
 fn plain_tile(figure: Figure, square: Square) -> Tile {
   claim result.style.reverse == figure.at(square).is_clay and not result.looks_safe()
+  claim result.shows_landmark_of(figure.at(square))
 
   match figure.at(square) {
     :air => air_tile
@@ -65,6 +71,7 @@ fn working_tile(clay: Clay, target: Figure, square: Square) -> Tile {
 
   // Clay looks like clay and air doesn't, whatever the target has there.
   claim result.style.reverse == clay.figure.at(square).is_clay
+  claim result.shows_landmark_of(clay.figure.at(square))
 
   is_safe = clay.can_move(square)
   match (clay.figure.at(square), target.at(square)) {
@@ -82,8 +89,13 @@ fn working_tile(clay: Clay, target: Figure, square: Square) -> Tile {
 
 // The cursor hides its square's mark, so it shows the same thing by its own shape and color.
 fn cursor_tile(clay: Clay, cursor: Square) -> Tile {
-  claim result.text == if clay.can_move(cursor) { "[]" } else { "][" }
+  claim if not clay.figure.at(cursor).is_fixed {
+    result.text == if clay.can_move(cursor) { "[]" } else { "][" }
+  }
+
+  claim result.looks_safe() == clay.can_move(cursor)
   claim result.style.reverse == clay.figure.at(cursor).is_clay
+  claim result.shows_landmark_of(clay.figure.at(cursor))
 
   (text, color) = if clay.can_move(cursor) { ("[]", green) } else { ("][", red) }
   if clay.figure.at(cursor).is_clay { solid(text, color) } else { inked(text, color) }
@@ -93,6 +105,7 @@ fn cursor_tile(clay: Clay, cursor: Square) -> Tile {
 fn target_cursor_tile(clay: Clay, target: Figure, cursor: Square) -> Tile {
   claim result.looks_safe() == clay.can_move(cursor)
   claim result.style.reverse == target.at(cursor).is_clay
+  claim result.shows_landmark_of(target.at(cursor))
 
   Tile { ..plain_tile(target, cursor), text: cursor_tile(clay, cursor).text }
 }

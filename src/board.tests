@@ -3,7 +3,6 @@ import colors { ColorSupport }
 import random
 import ./app { App }
 import ./drawings { square_in }
-import ./figure { Cell }
 import ./levels
 import ./screens { Panel, Screen, drawn_app, look }
 
@@ -82,7 +81,9 @@ test "the legend has the marks that README.md and the boards use" {
     == [true, true, false, true, false]
 }
 
-fn each_palette() -> ColorSupport { each(ColorSupport.ansi256, :ansi16, :no_color) }
+const palettes: List<ColorSupport> = [:ansi256, :ansi16, :no_color]
+
+fn each_palette() -> ColorSupport { each(palettes) }
 
 // What a terminal with this palette is sent for the tile. A blank can't be seen to be bold or dim.
 fn seen_as(tile: Tile, palette: ColorSupport) -> Text {
@@ -136,6 +137,41 @@ test "both boards show the pin or the bead that a puzzle opens on" {
   expect look(edit app, " ").message() == [refusal]
   expect seen_as(look(edit app, "a").board(:work)[middle.index()], palette)
     != seen_as(screen.board(:work)[middle.index()], palette)
+}
+
+test "both boards show each pin and bead under the cursor, which can still be found" {
+  var app = App.new(each(1..=2 * levels.all.size), seed: 5)
+  for keys in ["", "\t "] {
+    _ = look(edit app, keys)
+    app.cursor = squares[0]
+    elsewhere = look(edit app).board(:work)
+    for (square, cell) in app.game.clay().figure.landmarks() {
+      app.cursor = square
+      screen = look(edit app)
+      for panel in Panel.all {
+        expect screen.board(panel)[square.index()].text == plain_text(cell)
+      }
+
+      for palette in palettes {
+        cursor = seen_as(screen.board(:work)[square.index()], palette)
+        expect elsewhere.all(tile => seen_as(tile, palette) != cursor)
+      }
+    }
+  }
+}
+
+test "both boards show each pin and bead of a pair that's been called out" {
+  var app = App.new(each(1..=60), seed: 5)
+  if app.game.puzzle.answer is :solvable(_) { return }
+
+  screen = look(edit app, "!")
+  for (square, cell) in app.game.clay().figure.landmarks() {
+    for panel in Panel.all {
+      text = screen.board(panel)[square.index()].text
+      is_named = text.starts_with("@") and screen.message()[0].contains(cell.name)
+      expect is_named or text.starts_with(plain_text(cell)[..1])
+    }
+  }
 }
 
 test "each level shows its clay, its safe squares and its target, with either hand" {
