@@ -35,6 +35,9 @@
 - About three kneaded puzzles in ten are impossible. Those take longer to make, so a rare pause after
   n can give one away.
 - Each kind of square looks different with 16 colors or none, so spare clay is also underlined.
+- Both boards always show each pin and bead, and which it is. Under my cursor it keeps its mark, on
+  red and underlined. In a numbered region it keeps its mark too, or the first half, as in `(1`, if
+  the number has nowhere else to go. One that the difference is about is `@`, and the message names it.
 - Any puzzle can be skipped, and each is kept as it was left. Nothing is saved after the program ends.
 - So in the middle of a puzzle, q has to be pressed twice once there's any progress to lose.
   Once it's over, on the help page, or in a terminal that's too small, once is enough.

@@ -29,6 +29,7 @@ const steel: Color = :numbered(110)
 const turquoise: Color = :numbered(44)
 const green: Color = :numbered(77)
 const red: Color = :numbered(203)
+const maroon: Color = :numbered(124)
 const gray: Color = :numbered(244)
 const region_colors: List<Color> = [:numbered(220), :numbered(117), :numbered(213), :numbered(120)]
 
@@ -39,9 +40,11 @@ fn solid(text: Str, color: Color) -> Tile {
   Tile { text, style: Style { color, background: :numbered(16), reverse: true } }
 }
 
-fn spare(text: Str) -> Tile {
-  Tile { text, style: Style { ..solid(text, sand).style, underline: true } }
+fn underlined(tile: Tile) -> Tile {
+  Tile { ..tile, style: Style { ..tile.style, underline: true } }
 }
+
+fn spare(text: Str) -> Tile { underlined(solid(text, sand)) }
 
 fn inked(text: Str, color: Color) -> Tile { Tile { text, style: Style { color, bold: true } } }
 
@@ -87,7 +90,8 @@ fn working_tile(clay: Clay, target: Figure, square: Square) -> Tile {
   }
 }
 
-// The cursor hides its square's mark, so it shows the same thing by its own shape and color.
+// The cursor hides a safe square's mark, so it shows the same thing by its own shape and color.
+// A pin or a bead keeps its mark, and is underlined so that the cursor can be found without colors.
 fn cursor_tile(clay: Clay, cursor: Square) -> Tile {
   claim if not clay.figure.at(cursor).is_fixed {
     result.text == if clay.can_move(cursor) { "[]" } else { "][" }
@@ -98,14 +102,22 @@ fn cursor_tile(clay: Clay, cursor: Square) -> Tile {
   claim result.shows_landmark_of(clay.figure.at(cursor))
 
   (text, color) = if clay.can_move(cursor) { ("[]", green) } else { ("][", red) }
-  if clay.figure.at(cursor).is_clay { solid(text, color) } else { inked(text, color) }
+  match clay.figure.at(cursor) {
+    :air => inked(text, color)
+    :clay => solid(text, color)
+    :pin => underlined(solid(pin_tile.text, red))
+    :bead =>
+      underlined(Tile { ..bead_tile, style: Style { ..bead_tile.style, background: maroon } })
+  }
 }
 
 // The target has a copy of the cursor in its own colors, to help the eye between the boards.
 fn target_cursor_tile(clay: Clay, target: Figure, cursor: Square) -> Tile {
   claim result.looks_safe() == clay.can_move(cursor)
   claim result.style.reverse == target.at(cursor).is_clay
-  claim result.shows_landmark_of(target.at(cursor))
+
+  // In a game, the two figures always have the same pins and beads.
+  claim if target.has_landmarks_of(clay.figure) { result.shows_landmark_of(target.at(cursor)) }
 
   Tile { ..plain_tile(target, cursor), text: cursor_tile(clay, cursor).text }
 }
@@ -128,6 +140,16 @@ pub fn draw_target(edit frame: Frame, clay: Clay, target: Figure, cursor: Square
   put(edit frame, cursor, target_cursor_tile(clay, target, cursor))
 }
 
+// A pin or a bead keeps its mark, or half of it if its region has nowhere else to show the number.
+fn numbered_text(figure: Figure, survey: Survey, square: Square, number: Int) -> Text {
+  if not figure.at(square).is_fixed { return "{number}".pad_start(2) }
+
+  (mark, region) = (plain_tile(figure, square).text, survey.region_at(square))
+  has_room =
+    squares.any(other => survey.region_at(other) == region and not figure.at(other).is_fixed)
+  if has_room { mark } else { "{mark[..1]}{number}" }
+}
+
 // Numbers the regions that count toward the feature, and grays the rest of the clay.
 pub fn draw_difference(edit frame: Frame, figure: Figure, feature: Feature) {
   survey = Survey.of(figure)
@@ -136,7 +158,12 @@ pub fn draw_difference(edit frame: Frame, figure: Figure, feature: Feature) {
     var text = plain_tile(figure, square).text, color = gray
     is_landmark = feature.landmarks().has(square)
     if counted.find(survey.region_at(square)) is some(index) {
-      text = if is_landmark { "{landmark_mark}{index + 1}" } else { "{index + 1}".pad_start(2) }
+      text = if is_landmark {
+        "{landmark_mark}{index + 1}"
+      } else {
+        numbered_text(figure, survey, square, index + 1)
+      }
+
       color = region_colors[index % region_colors.size]
     } else if is_landmark {
       text = landmark_mark.repeat(2)

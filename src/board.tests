@@ -33,14 +33,21 @@ fn does_space_move(app: App, square: Square) -> Bool {
   tried.game.clay() != app.game.clay()
 }
 
+fn cursor_text(app: App) -> Str {
+  cell = app.game.clay().figure.at(app.cursor)
+  if cell is :pin | :bead { return plain_text(cell) }
+  if does_space_move(app, app.cursor) { "[]" } else { "][" }
+}
+
 fn expect_work(screen: Screen, app: App) {
   tiles = screen.board(:work)
   for index, square in squares {
     (tile, cell) = (tiles[index], app.game.clay().figure.at(square))
     moves = does_space_move(app, square)
     if square == app.cursor {
-      expect tile.text == if moves { "[]" } else { "][" }
-      expect tile.style.color == if moves { green } else { red }
+      expect tile.text == cursor_text(app)
+      expect tile.style.color == if moves { green } else if cell == :bead { turquoise } else { red }
+      expect (tile.style.background == maroon) == (cell == :bead)
       expect tile.style.reverse == (cell is :clay | :pin)
       continue
     }
@@ -67,8 +74,7 @@ fn expect_boards(edit app: App, keys: Str = "") {
   } else {
     expect_work(screen, app)
     expect_figure(screen, screen.board(:target), target, app.cursor)
-    expect screen.board(:target)[app.cursor.index()].text
-      == if does_space_move(app, app.cursor) { "[]" } else { "][" }
+    expect screen.board(:target)[app.cursor.index()].text == cursor_text(app)
   }
 }
 
@@ -209,7 +215,7 @@ test "the boards stay right, whatever is played on a drawn or a kneaded puzzle" 
 }
 
 // A symbol for each tile of a difference. Marked pins and beads are @, or A and B in regions 1
-// and 2.
+// and 2. Any other that has a number is given in full.
 fn symbol_of(tile: Tile) -> Text {
   match tile.text {
     "  " => if tile.style.reverse { "#" } else { "." }
@@ -281,6 +287,12 @@ test "holes are numbered, and the outside isn't one" {
     Your clay has 2 and the target has 1, and no move can change that.
     """
   expect hint_for(drawing) == "Hint: no move will help. Compare the numbers of holes."
+}
+
+test "a numbered region shows its pins and beads, and its number even if they fill it" {
+  expect shown_difference("+#.+.# +##+..").lines()[0] == "+1.>2.3 +11+.."
+  holes = "######. ######.\n#o#o.#. #o.o.##\n######. ######."
+  expect shown_difference(holes).lines()[1] == "#(1#o2#. #o1o1##"
 }
 
 test "islands are numbered, and other pieces aren't" {

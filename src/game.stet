@@ -47,6 +47,7 @@ pub type Game {
 // Whatever the player has done, the pins and beads are where they were at the start.
 pub proof fn landmarks_stay_put(game: Game) {
   claim game.clay().figure.has_landmarks_of(game.puzzle.start.figure)
+  claim game.puzzle.target.figure.has_landmarks_of(game.clay().figure)
 
   routes.steps_keep_landmarks(game.trail.here, game.trail.steps, game.trail.goal)
 }

@@ -221,6 +221,7 @@ const help_text = """
   holes, or in what lies inside what. Call those out instead.
 
   Arrows, w a s d   Move the cursor. It's [] on a safe square, or else ][.
+                    On a pin or a bead, it's red and underlined.
   Tab               Jump to a safe square that differs from the target.
   Space, Enter      Lift or place a square.
   u, Backspace      Undo. Press r to start the puzzle again.
