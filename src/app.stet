@@ -10,6 +10,7 @@ import ./refusals { Refusal }
 pub type Notice =
   | refused(Refusal)
   | nothing_to_undo
+  | started_over
   | needs_detour
   | hinted(Hint)
   | wrong_call
@@ -89,12 +90,16 @@ pub fn App.lift_or_place(edit self) {
 
 pub fn App.undo(edit self) {
   @notice = none
-  if @game.undo() is some(square) { @cursor = square } else { @notice = :nothing_to_undo }
+  match @game.undo() {
+    some(:step(square)) => @cursor = square
+    some(:restart) => {}
+    none => @notice = :nothing_to_undo
+  }
 }
 
 pub fn App.start_over(edit self) {
-  @notice = none
-  @game.start_over()
+  if @game.is_over() { @notice = none }
+  if @game.start_over() { @notice = :started_over }
 }
 
 pub fn App.call_out(edit self) {

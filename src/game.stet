@@ -11,14 +11,31 @@ pub const max_stars = 3
 
 pub type Hint = move(Square) | compare(Feature)
 
+// What undo can take back: a lift or a placement, or a restart.
+pub type Undone = step(Square) | restart
+
+// A game's trail, history and plan, as they were just before a restart.
+type Attempt { trail: Route, history: List<Square>, plan: Route? }
+
+// Whether a game of this puzzle would keep its claims if it went back to the attempt.
+spec fn Attempt.suits(self, puzzle: Puzzle) -> Bool {
+  @trail.goal == puzzle.start
+    and leads(@trail.here, @history, puzzle.start)
+    and @trail.here.amount() == puzzle.start.amount()
+    and (@plan is not none) == (puzzle.answer is :solvable(_))
+    and if @plan is some(route) { route.here == @trail.here and route.goal == puzzle.target }
+}
+
 pub type Game {
   pub readonly puzzle: Puzzle,
   // The way back to the start. It counts the moves, so it omits a step that's taken straight back.
   pub readonly trail: Route,
-  // Each lift and placement that undo can take back, including those that the trail leaves out.
+  // Each lift and placement since the last restart, including those that the trail leaves out.
   history: List<Square> = [],
   // The way on to the target, if there is one.
   plan: Route?,
+  // What each restart set aside, for undo to bring back. The last is the latest.
+  earlier: List<Attempt> = [],
   // The difference, once the player has called the pair out.
   pub readonly called_out: Feature? = none,
   // Whether the player has had a hint or made a wrong call. Starting over doesn't undo that.
@@ -32,6 +49,9 @@ pub type Game {
   // Whatever the player has done, a pair that was solvable still is.
   claim (@plan is not none) == (@puzzle.answer is :solvable(_))
   claim if @plan is some(route) { route.here == @trail.here and route.goal == @puzzle.target }
+
+  // All of that is still so after a restart is taken back.
+  claim every attempt in @earlier { attempt.suits(@puzzle) }
 
   // A pair is only called out for its puzzle's own difference.
   claim if @called_out is some(feature) { @puzzle.answer == :impossible(feature) }
@@ -68,6 +88,8 @@ pub fn Game.new(take puzzle: Puzzle) -> Game {
 
 pub fn Game.clay(self) -> Clay { @trail.here }
 
+fn Game.is_at_start(self) -> Bool { @clay() == @puzzle.start and @trail.move_count() == 0 }
+
 pub fn Game.is_matched(self) -> Bool { @trail.here == @puzzle.target }
 
 pub fn Game.is_over(self) -> Bool { @is_matched() or @called_out is not none }
@@ -92,14 +114,23 @@ pub fn Game.move(edit self, square: Square) {
   @step(square, history: @history + [square])
 }
 
-// Takes back the last lift or placement, and returns its square.
-pub fn Game.undo(edit self) -> Square? {
+pub fn Game.can_undo(self) -> Bool { not @history.is_empty() or not @earlier.is_empty() }
+
+// Takes back the last lift, placement or restart.
+pub fn Game.undo(edit self) -> Undone? {
+  claim (result is not none) == (old self).can_undo()
+
   // Undo only runs out at the start.
   claim if result is none { @clay() == @puzzle.start }
 
-  square = try @history.last()
-  @step(square, history: @history[..@history.size - 1])
-  square
+  if @history.last() is some(square) {
+    @step(square, history: @history[..@history.size - 1])
+    return :step(square)
+  }
+
+  Attempt { trail, history, plan } = try @earlier.pop()
+  (@trail, @history, @plan) = (trail, history, plan)
+  :restart
 }
 
 fn Game.step(edit self, square: Square, take history: List<Square>) {
@@ -112,10 +143,22 @@ fn Game.step(edit self, square: Square, take history: List<Square>) {
   @best_stars = max(@best_stars, @stars())
 }
 
-pub fn Game.start_over(edit self) {
+// Returns whether this made a step for undo to take back.
+pub fn Game.start_over(edit self) -> ignorable Bool {
   claim @clay() == @puzzle.start and @trail.move_count() == 0 and @called_out is none
+  claim result == (not (old self).is_over() and not (old self).is_at_start())
+  claim if (old self).is_over() { not @can_undo() } else { result or identical(self, old self) }
 
-  self = Game { ..Game.new(@puzzle), was_helped: @was_helped, best_stars: @best_stars }
+  if @is_over() {
+    self = Game { ..Game.new(@puzzle), was_helped: @was_helped, best_stars: @best_stars }
+    return false
+  }
+
+  if @is_at_start() { return false }
+
+  @earlier.push(Attempt { trail: @trail, history: @history, plan: @plan })
+  (@trail, @history, @plan) = (Route.at(@puzzle.start), [], @puzzle.route())
+  true
 }
 
 // The player says that the pair is impossible.
@@ -153,7 +196,19 @@ pub fn undo_takes_back_step(take game: Game, square: Square) -> Bool {
 
   before = game.clay()
   game.move(square)
-  game.undo() == square and game.clay() == before
+  game.undo() == :step(square) and game.clay() == before
+}
+
+// Undo takes back a restart of an unfinished puzzle, if that changed anything. Nothing calls this.
+pub fn undo_takes_back_restart(take game: Game) -> Bool {
+  require not game.is_over()
+  claim result
+  claim never panics
+
+  before = (game.clay(), game.trail.move_count())
+  game.start_over()
+  if (game.clay(), game.trail.move_count()) == before { return true }
+  game.undo() == :restart and (game.clay(), game.trail.move_count()) == before
 }
 
 // A hint's move shortens the way that's left, so following hints finishes a solvable puzzle.

@@ -56,19 +56,19 @@ test "a refused move says why, and changes nothing" {
 test "undo takes back a placement, and then its lift" {
   var game = slide()
   game.play([at(0), at(1, 1)])
-  expect game.undo() == at(1, 1) and game.clay().is_holding
-  expect game.undo() == at(0) and game.clay() == game.puzzle.start
+  expect game.undo() == :step(at(1, 1)) and game.clay().is_holding
+  expect game.undo() == :step(at(0)) and game.clay() == game.puzzle.start
 }
 
 type Action = step(u8) | step_again | follow_hint | undo | start_over
 
 test "undo goes back through each position and its count of moves" (actions: List<Action>) {
-  var game = game_of(levels.all[0]), past = List<(Square, Clay, Int)>()
+  var game = game_of(levels.all[0]), past = List<(Undone, Clay, Int)>()
   for action in actions + List.filled(actions.size + 1, Action.undo) {
     safe = game.clay().safe_squares()
     square = match action {
       :step(choice) => safe[choice % safe.size]
-      :step_again => (past.last() else continue).0
+      :step_again => if past.last() is some((:step(last), _, _)) { last } else { continue }
       :follow_hint => {
         if game.is_matched() { continue }
         :move(hinted) = game.hint() else panic("the level is solvable")
@@ -80,15 +80,28 @@ test "undo goes back through each position and its count of moves" (actions: Lis
         continue
       }
       :start_over => {
+        if game.is_over() {
+          past.clear()
+        } else if game.clay() != game.puzzle.start or game.trail.move_count() > 0 {
+          past.push((:restart, game.clay(), game.trail.move_count()))
+        }
+
         game.start_over()
-        past.clear()
         continue
       }
     }
 
-    past.push((square, game.clay(), game.trail.move_count()))
+    past.push((:step(square), game.clay(), game.trail.move_count()))
     game.move(square)
   }
+}
+
+test "a restart is a step if moves are counted, even with the clay as it began" {
+  var game = slide()
+  game.play([at(0), at(1, 1), at(2), at(0), at(1, 1), at(2)])
+  expect game.clay() == game.puzzle.start and game.trail.move_count() == 3
+  expect game.start_over() and game.trail.move_count() == 0
+  expect game.undo() == :restart and game.trail.move_count() == 3
 }
 
 test "a wrong call costs a star, even after starting over" {

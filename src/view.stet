@@ -155,6 +155,7 @@ fn notice_text(notice: Notice) -> Text {
   match notice {
     :refused(refusal) => refusal.message
     :nothing_to_undo => "There's nothing to undo."
+    :started_over => "Started over. Press u to take that back."
     :needs_detour => "No safe square gets you closer just now. Try a detour, or undo."
     :hinted(:move(_)) => "Hint: press Space here."
     :hinted(:compare(feature)) => "Hint: no move will help. Compare {feature_topic(feature)}."
@@ -224,7 +225,8 @@ const help_text = """
                     On a pin or a bead, it's red and underlined.
   Tab               Jump to a safe square that differs from the target.
   Space, Enter      Lift or place a square.
-  u, Backspace      Undo. Press r to start the puzzle again.
+  u, Backspace      Undo a lift, a placement or a restart.
+  r                 Start over. Once a puzzle is won, u can't undo that.
   !                 Call the pair impossible.
   h                 Get a hint.
   n, p              Go to the next or the previous puzzle.

@@ -11,6 +11,8 @@ const left = "\x1b[D"
 // Tab and Space solve the first puzzle, in four moves.
 const solve_first = "\t \t \t \t \t \t \t \t "
 
+fn play(steps: Int) -> Text { "\t ".repeat(steps) }
+
 // Types the keys on a terminal that's just large enough, and returns the text on its screen.
 fn App.typed(edit self, keys: Str, size: (Int, Int) = (screen_columns, screen_rows)) -> Text {
   var session = ui.Session.new(size)
@@ -70,6 +72,44 @@ test "Backspace undoes too, and the cursor goes to the square that was taken bac
 test "u takes back a Space that was pressed twice by mistake" {
   expect screen_after(" waa  u") == screen_after(" waa ")
   expect screen_after("  u") == screen_after(" ")
+}
+
+test "u takes a restart back, even after a visit to another puzzle, and then carries on" {
+  var app = App.new()
+  expect app.typed(play(3)).contains("Hand: full     Moves: 1    Left to fill: 3")
+  screen = app.typed("r")
+  expect screen.contains("Hand: empty    Moves: 0    Left to fill: 4")
+  expect screen.contains("Started over. Press u to take that back.")
+  expect app.typed("rnpu").contains("Hand: full     Moves: 1    Left to fill: 3")
+  expect not app.typed("uuu").contains("nothing to undo")
+  expect app.game.clay() == app.game.puzzle.start
+  expect app.typed("u").contains("There's nothing to undo.")
+}
+
+test "u goes back through several restarts, and each leaves the cursor alone" {
+  expect screen_after(" waa rsdd ruuu") == screen_after(" waa sdd")
+  expect screen_after(" rssu") == screen_after(" ss")
+}
+
+test "taking a restart back doesn't give back the star that help has cost" {
+  var app = App.new()
+  screen = app.typed(play(4) + each("r!", "rh") + play(1) + "uu")
+  expect screen.contains("Hand: empty    Moves: 2    Left to fill: 2")
+  ending = app.typed(play(4))
+  expect ending.contains("It matches! ★★☆") and ending.contains("You took 4 moves")
+}
+
+test "r changes nothing if the clay is as it began and no moves are counted" {
+  (keys, next) = (each("", "  ", " u", " r", "h"), each("", "u"))
+  expect screen_after("{keys}r{next}") == screen_after("{keys}{next}")
+}
+
+test "once a puzzle is over, r begins afresh with nothing to undo" {
+  (number, keys) = each((1, play(8)), (1, " r" + play(8)), (4, "!"), (4, "\t r\t !"))
+  var app = App.new(number)
+  expect not app.typed("{keys}r").contains("Started over")
+  screen = app.typed("u")
+  expect screen.contains("There's nothing to undo.") and screen.contains("3 stars in all")
 }
 
 test "the row of keys says what Space does now" {
@@ -204,7 +244,7 @@ test "a worse match shows its own moves and stars, and the heading keeps the bes
 
 test "nothing on the screen says whether a pair is possible until it's over" {
   var solvable = drawn_app("###. .###", "g7>j7"), impossible = drawn_app("###. #.##")
-  keys = each("", "a ", "u")
+  keys = each("", "a ", "u", "a r", "a ru")
   (ours, theirs) = (solvable.typed(keys).lines(), impossible.typed(keys).lines())
   expect ours.filter(line => not line.starts_with("│"))
     == theirs.filter(line => not line.starts_with("│"))
