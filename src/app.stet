@@ -113,15 +113,28 @@ pub fn App.hint(edit self) {
   @notice = :hinted(hint)
 }
 
-// Returns whether to quit now. Nothing is saved, and q is next to the keys that move the cursor, so
-// this asks first if a slip would lose something.
+pub fn App.toggle_help(edit self) {
+  if @is_asking_to_quit() { @notice = none }
+  @is_showing_help = not @is_showing_help
+}
+
+pub fn App.is_asking_to_quit(self) -> Bool { @notice is :confirm_quit }
+
+// Returns whether to quit now. Nothing is saved, so this asks first if there's progress to lose.
 pub fn App.request_quit(edit self) -> Bool {
-  is_playing = not @game.is_over() and not @is_showing_help
-  has_progress = @total_stars() > 0
-    or @game.trail.next() is not none
-    or @set_aside.any((_, other) => other.trail.next() is not none)
-  if not is_playing or not has_progress or @notice is :confirm_quit { return true }
+  // One press quits just if no puzzle has a star or anything to undo. Otherwise the second does.
+  claim result
+    == ((old self).is_asking_to_quit()
+      or (is_untouched(@game) and every _, other in @set_aside { is_untouched(other) }))
+  claim result or identical(self, App { ..old self, notice: :confirm_quit })
+
+  has_progress = @game.has_progress() or @set_aside.any((_, other) => other.has_progress())
+  if not has_progress or @is_asking_to_quit() { return true }
 
   @notice = :confirm_quit
   false
+}
+
+spec fn is_untouched(game: Game) -> Bool {
+  game.best_stars <= 0 and not game.can_undo() and game.clay() == game.puzzle.start
 }

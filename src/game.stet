@@ -116,6 +116,8 @@ pub fn Game.move(edit self, square: Square) {
 
 pub fn Game.can_undo(self) -> Bool { not @history.is_empty() or not @earlier.is_empty() }
 
+pub fn Game.has_progress(self) -> Bool { @best_stars > 0 or @can_undo() }
+
 // Takes back the last lift, placement or restart.
 pub fn Game.undo(edit self) -> Undone? {
   claim (result is not none) == (old self).can_undo()

@@ -22,13 +22,14 @@ const success = Style { color: :green, bold: true }
 // This runs again after every key, so the state only changes inside a handler.
 pub fn show(edit app: App) {
   ui.with_size((columns, rows) => {
+    if is_typed('q') and app.request_quit() { ui.quit() }
     if columns < screen_columns or rows < screen_rows {
+      quit_question(app)
       ui.text("Make the terminal at least {screen_columns} by {screen_rows}, or press q to quit.")
-      if is_typed('q') { ui.quit() }
     } else {
       handle_keys(edit app)
       margin = ((columns - screen_columns) / 2, (rows - screen_rows) / 2)
-      ui.column(padding: margin, () => if app.is_showing_help { help() } else { screen(app) })
+      ui.column(padding: margin, () => if app.is_showing_help { help(app) } else { screen(app) })
     }
   })
 }
@@ -36,13 +37,9 @@ pub fn show(edit app: App) {
 fn is_typed(char: Char) -> Bool { ui.is_pressed(:char(char)) }
 
 fn handle_keys(edit app: App) {
-  if is_typed('q') and app.request_quit() { ui.quit() }
-  if is_typed('?') { app.is_showing_help = not app.is_showing_help }
+  if is_typed('?') { app.toggle_help() }
   if app.is_showing_help {
-    if ui.is_pressed(:escape) or ui.is_pressed(:enter) or is_typed(' ') {
-      app.is_showing_help = false
-    }
-
+    if ui.is_pressed(:escape) or ui.is_pressed(:enter) or is_typed(' ') { app.toggle_help() }
     return
   }
 
@@ -70,6 +67,13 @@ fn screen(app: App) {
   status(app.game)
   ui.column(height: :fixed(2), () => message(app))
   key_rows(app.game)
+
+  // The result of a puzzle that's over takes the notice's place, but its keys leave a row free.
+  if app.game.is_over() { quit_question(app) }
+}
+
+fn quit_question(app: App) {
+  if app.is_asking_to_quit() { ui.text(notice_text(:confirm_quit), style: bold) }
 }
 
 fn heading(app: App) {
@@ -235,10 +239,10 @@ const help_text = """
   wrong call, and one if you take more moves than par.
   """
 
-fn help() {
+fn help(app: App) {
   ui.label("From Doughnut to Mug", style: bold)
   ui.label("")
   ui.text(help_text)
-  ui.label("")
-  key_row([("Esc", "back to the puzzle"), ("q", "quit")])
+  ui.column(height: :fixed(1), () => quit_question(app))
+  key_row([("Esc", "back to the puzzle"), ("q", "quit (it asks first if you'd lose progress)")])
 }

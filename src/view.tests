@@ -296,17 +296,84 @@ test "any keys, on a terminal of any size, leave a screen" (choices: List<u8>, s
   expect app.typed("", (Int(size.0), Int(size.1))).lines().size <= size.1
 }
 
-fn quits(keys: Str, columns: Int) -> Bool {
-  var app = App.new(), session = ui.Session.new((columns, screen_rows))
+fn App.quits(edit self, keys: Str, size: (Int, Int)) -> Bool {
+  var session = ui.Session.new(size)
   session.send_keys(keys)
-  _ = session.render((edit provider) => with ui.View = edit provider { show(edit app) })
+  _ = session.render((edit provider) => with ui.View = edit provider { show(edit self) })
   session.has_quit()
 }
 
+fn quits(keys: Str, columns: Int) -> Bool {
+  var app = App.new()
+  app.quits(keys, (columns, screen_rows))
+}
+
 test "q has to be pressed twice in a row if a slip would lose progress" {
-  expect quits("q", 80) and quits("q", 20) and quits(" ?q", 80) and quits(solve_first + "q", 80)
+  expect quits("q", 80) and quits("q", 20) and quits("?q", 80)
+  expect quits(" uq", 80) and quits("h!rq", 80) and quits(" ruuq", 80)
+  expect not quits(" ?q", 80) and not quits(solve_first + "q", 80)
   expect not quits(" q", 80) and not quits(" qaq", 80) and quits(" qq", 80)
   expect not quits(" nq", 80) and not quits(solve_first + "nq", 80)
   expect not quits("nnn!rq", 80)  // There are stars to lose, though no clay has moved.
+  expect not quits("  q", 80) and not quits(" rnq", 80)  // There's only something to undo.
   expect screen_after(" q").contains("Press q again")
+}
+
+const question = "Press q again to quit. Your progress won't be saved."
+
+test "q asks after a match, and again on the help page" {
+  var app = App.new()
+  ending = app.typed(play(8) + "q")
+  expect ending.contains(question) and ending.contains("You took 4 moves.")
+  expect app.typed("?") == screen_after("?")
+  asking = app.typed("q")
+  expect asking.contains(question) and asking.contains(help_text) and asking.contains("Esc back")
+  expect not quits(play(8) + "q?q", 80) and quits(play(8) + "q?qq", 80)
+}
+
+test "a terminal that's too small shows as much of the question as fits" {
+  (size, shown) =
+    each(((60, 10), question), ((60, 1), question), ((24, 1), "Press q again to quit."))
+  var app = App.new()
+  _ = app.typed(play(2) + "r")
+  expect not app.quits("q", size) and app.typed("", size).starts_with(shown)
+  expect app.quits("q", size)
+}
+
+test "any other key that does something withdraws the question, and does its usual job" {
+  (before, keys) = each(
+    ("n\t \t ", "w a s d \t \r u \x7f r h ! n p ?"),
+    ("nnn!", "r n p ?"),
+    (" ?", "? \r \x1b[27u"),
+  )
+  for key in keys.split(' ') {
+    expect screen_after("{before}q{key}") == screen_after("{before}{key}")
+    expect not quits("{before}q{key}q", 80)
+  }
+}
+
+test "on any screen, q quits just if the question is showing or there's nothing to lose" (
+  presses: List<(u8, Bool)>,
+) {
+  keys: List<Str> = ["q", "q", " ", "\t ", solve_first, "u", "r", "!", "n", "nnn", "p", "?", "x"]
+  var app = App.new()
+  for (choice, is_small) in presses {
+    key = keys[choice % keys.size]
+    if key != "q" { _ = app.typed(key) }
+
+    size = if is_small { (60, 10) } else { (screen_columns, screen_rows) }
+    was_asked = app.typed("", size).contains(question)
+    has_progress = app.total_stars() > 0 or (app.set_aside.values() + [app.game]).any(game => {
+      var tried = copy game
+      tried.undo() is not none
+    })
+
+    var asked = copy app
+    has_quit = asked.quits("q", size)
+    expect has_quit == (was_asked or not has_progress)
+    if has_quit { continue }
+
+    expect asked.typed("", size).contains(question)
+    if key == "q" { app = asked }
+  }
 }
