@@ -6,6 +6,7 @@ import ./invariance
 import ./puzzle { Puzzle }
 import ./refusals
 import ./routes { Route, leads }
+import ./shortcuts
 
 pub const max_stars = 3
 
@@ -185,7 +186,7 @@ pub fn Game.hint(edit self) -> Hint {
   @was_helped = true
   if @puzzle.answer is :impossible(feature) { return :compare(feature) }
 
-  route = (@plan else panic("a solvable pair has a plan")).shortened()
+  route = shortcuts.improved(@plan else panic("a solvable pair has a plan"))
   @plan = route
   :move(route.next() else panic("the clay isn't at its target yet"))
 }

@@ -149,3 +149,21 @@ test "hints finish a level after any wandering" (seed: u32, length: u8) {
   game.follow_hints()
   expect game.is_matched() == (game.puzzle.par() is not none)
 }
+
+test "hints finish a level after any steps, hints, restarts and undos" (actions: List<Action>) {
+  var game = game_of(levels.all[1])
+  for action in actions {
+    if game.is_over() { break }
+    safe = game.clay().safe_squares()
+    match action {
+      :step(choice) => game.move(safe[choice % safe.size])
+      :step_again => game.move(game.history.last() else continue)
+      :follow_hint => if game.hint() is :move(square) { game.move(square) }
+      :undo => _ = game.undo()
+      :start_over => game.start_over()
+    }
+  }
+
+  game.follow_hints()
+  expect game.is_matched()
+}

@@ -54,6 +54,19 @@ pub fn Route.step(edit self, square: Square) {
   @here = @here.moved(square)
 }
 
+pub fn Route.reversed(self) -> Route {
+  claim result.here == @goal and result.goal == @here and result.steps.size <= @steps.size
+
+  var back = Route.at(@here)
+  for index, square in reverse @steps {
+    invariant back.steps.size <= @steps.size - index and leads(back.here, @steps[..index], @goal)
+
+    back.step(square)
+  }
+
+  back
+}
+
 // Returns a route between the same ends that goes straight to the latest point that it can, and
 // follows this one from there. It's never longer, but it may not be the shortest.
 pub fn Route.shortened(self) -> Route {

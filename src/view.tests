@@ -170,6 +170,15 @@ test "h moves the cursor to a step toward the target" {
   expect screen_after("h ".repeat(8)).contains("It matches")
 }
 
+test "hints find a short way on from where the player got stuck" {
+  (number, steps, unfilled, max_moves) = each((12, 52, 12, 35), (59, 22, 5, 14), (16, 16, 5, 13))
+  var app = App.new(number, seed: 5), again = App.new(number, seed: 5)
+  expect app.typed(play(steps)).contains("Moves: {steps / 2}    Left to fill: {unfilled}")
+  _ = again.typed(play(steps))
+  for _ in 0..2 * max_moves { expect app.typed("h ") == again.typed("h ") }
+  expect app.game.is_matched()
+}
+
 test "calling out a pair that can be solved is a mistake, and the game goes on" {
   expect screen_after("!").contains("No, this one can be done.")
   expect screen_after("! ").contains("Hand: full")
