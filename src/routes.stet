@@ -67,19 +67,23 @@ pub fn Route.reversed(self) -> Route {
   back
 }
 
+// A longer route is only tried at evenly spaced points, so that a hint stays quick after long play.
+const max_points_tried = 1000
+
 // Returns a route between the same ends that goes straight to the latest point that it can, and
 // follows this one from there. It's never longer, but it may not be the shortest.
 pub fn Route.shortened(self) -> Route {
   claim result.here == @here and result.goal == @goal
   claim result.steps.size <= @steps.size
 
+  spacing = 1 + @steps.size / max_points_tried
   var ending = Route.at(@goal)
   for index, square in @steps {
     // The ending is the route's last steps, and the others lead to where it begins.
     invariant ending.steps.size <= index and leads(@here, @steps[index..], ending.here)
 
     proof steps_limit_differences(@here, @steps[index..], ending.here)
-    if ending.walked_straight_to(@here) is some(shorter) { return shorter }
+    if index % spacing == 0 and ending.walked_straight_to(@here) is some(shorter) { return shorter }
     proof take_back_final_step(@here, @steps[index..], ending.here)
     ending.step(square)
   }

@@ -40,3 +40,8 @@ test "a route is never worse than going straight" (seed: u32, length: u8) {
   route = wandered("####### #.....# #.+#..# #....o# ####### #######", seed, length)
   expect improved(route).steps.size <= route.shortened().steps.size
 }
+
+test "a very long wander still has a short way back" {
+  route = wandered("####### #.....# #.+#..# #....o# ####### #######", 1, 6000)
+  expect route.steps.size > 4000 and improved(route).move_count() <= 50
+}

@@ -24,6 +24,22 @@ fn wandering(edit rng: random.Rng) -> List<u8> {
   List.filled_by(600, _ => keys[rng.below(keys.size)])
 }
 
+// The first hint after a wander has the most to search.
+fn expect_quick_hint(terminal: net.Conn, edit screen: tui.Pane) {
+  // Once the help page shows, the keys before it have all been handled.
+  terminal.add("?".bytes)
+  wait_for(terminal, edit screen, "Esc back")
+  terminal.add("?".bytes)
+  wait_for(terminal, edit screen, "previous   ")  // The keys are drawn after the message.
+  if screen.frame(0).text().contains("It matches") { return }
+
+  asked = Clock.monotonic()
+  terminal.add("h".bytes)
+  wait_for(terminal, edit screen, "Hint:")
+  taken = Clock.monotonic() - asked
+  if taken > 500ms { panic("a hint took {taken}, for {screen.frame(0).text()}") }
+}
+
 fn main() {
   program = settings.program("PROGRAM") else panic("PROGRAM isn't set")
   options = exec.Start {
@@ -41,7 +57,9 @@ fn main() {
 
   var rng = random.new(1)
   for number in 1..=puzzle_count {
-    terminal.add(concat([wandering(edit rng), "h ".repeat(400), "!"]))
+    terminal.add(wandering(edit rng))
+    expect_quick_hint(terminal, edit screen)
+    terminal.add(concat(["h ".repeat(400), "!"]))
     wait_for(terminal, edit screen, "n next puzzle")
     terminal.add("n".bytes)
     wait_for(terminal, edit screen, "{number + 1}. From")
