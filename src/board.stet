@@ -111,7 +111,8 @@ fn cursor_tile(clay: Clay, cursor: Square) -> Tile {
   }
 }
 
-// The target has a copy of the cursor in its own colors, to help the eye between the boards.
+// The target has a copy of the cursor in its own colors, to help the eye between the boards. On a
+// pin or a bead, that leaves the tile as it was.
 fn target_cursor_tile(clay: Clay, target: Figure, cursor: Square) -> Tile {
   claim result.looks_safe() == clay.can_move(cursor)
   claim result.style.reverse == target.at(cursor).is_clay

@@ -232,7 +232,7 @@ const help_text = """
   u, Backspace      Undo a lift, a placement or a restart.
   r                 Start over. Once a puzzle is won, u can't undo that.
   !                 Call the pair impossible.
-  h                 Get a hint.
+  h                 Get a hint. It looks for a short way on from here.
   n, p              Go to the next or the previous puzzle.
 
   A puzzle is worth three stars. You lose one if you need a hint or make a
