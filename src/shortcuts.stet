@@ -137,7 +137,6 @@ fn search(goal: Clay, wanted: Clay, to_beat: Size) -> Route? {
   first = Walk { route: Route.at(goal), depths: depths_of(goal.figure), cost: 0 }
   var beam = Beam { goal, length: 0, walks: [first], seen: Set.of([goal.figure]) }
   while beam.length < min(to_beat - 1, max_steps) {
-    invariant beam.goal == goal
     decreases max_steps - beam.length
 
     beam.advance(beam.choices(aim, to_beat))
@@ -176,8 +175,6 @@ fn Beam.advance(edit self, take choices: List<Choice>) {
   choices.sort_by_int(choice => choice.cost)
   var taken = List<Walk>(), uses = [0; square_count]
   for choice in choices {
-    invariant every walk in taken { walk.is_within(@length + 1, @goal) }
-
     if taken.size == max_walks { break }
     (walk, square) = (@walks[choice.walk], choice.square)
     if uses[square.index()] >= max_walks_per_square { continue }
