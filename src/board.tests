@@ -429,9 +429,16 @@ fn count_numbered(tiles: [Tile], figure: Figure) -> Int {
     expect tiles[index].style.reverse == figure.at(square).is_clay
   }
 
-  numbers = Set.of(tiles.filter_map(tile => tile.text.trim_chars(ascii_set(" @")).to_int()))
+  numbers = Set.of(tiles.filter_map(tile => tile.text.trim_chars(ascii_set(" @>(")).to_int()))
   expect numbers.all(number => 1 <= number <= numbers.size)
   numbers.size
+}
+
+test "an island that's just a pin can be counted" {
+  var app = App.new(43, seed: 5)
+  screen = look(edit app, "!")
+  expect screen.message()[1].starts_with("Your clay has 0 and the target has 1,")
+  expect count_numbered(screen.board(:target), app.game.puzzle.target.figure) == 1
 }
 
 test "after any wandering, a player who counts the numbered regions gets the message's numbers" (
