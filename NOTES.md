@@ -16,6 +16,9 @@ None.
    finishes a pair that's possible.
 9. One press of q never loses progress.
 10. No clay meets only at a corner. A move that would leave it so is refused.
+11. Quitting and resuming changes nothing: later moves, undos, hints and stars are as if I'd played on.
+12. No crash, failed save or second copy damages the game that was last saved.
+13. Whatever a save contains, any puzzle that opens keeps every rule about clay and impossible pairs.
 
 ## Other rules
 - Everything beyond the board's edge is air, so clay can't trap a hole against the edge.
@@ -27,17 +30,26 @@ None.
   nothing, not even the message. Once a puzzle is over, r begins afresh with nothing to undo.
 - Par is the length of the route that the puzzle came with, which may not be the shortest. It's shown
   only after a match, since it would give away that the pair is possible.
-- A hint or a wrong call costs its star for the rest of the session, even after a restart or an undo.
+- A hint or a wrong call costs its star until I've matched that puzzle and r begins it afresh.
+  Quitting, undo and other restarts forgive nothing. On an impossible pair a hint counts for good.
 - A hint looks for a short way on from my clay as it stands, and appears within half a second. The
   same seed and keys give the same hints.
 - A hint for an impossible pair says what to compare.
 - An impossible pair always has the same amount of clay, pins and beads on both sides.
 - About three kneaded puzzles in ten are impossible. Those take longer to make, so a rare pause after
-  n can give one away.
+  n or l can give one away.
 - Each kind of square looks different with 16 colors or none, so spare clay is also underlined.
 - Both boards always show each pin and bead, and which it is. Under my cursor it keeps its mark, on
   red and underlined. In a numbered region it keeps its mark too, or the first half, as in `(1`, if
   the number has nowhere else to go. One that the difference is about is `@`, and the message names it.
-- Any puzzle can be skipped, and each is kept as it was left. Nothing is saved after the program ends.
-- So q asks first, on any screen, if I have a star or any puzzle has something to undo. A second q
-  quits. Any other key that does something withdraws the question, and one that's ignored leaves it up.
+- Any puzzle can be skipped, and each is kept as it was left.
+- Going to a different puzzle centers the cursor. Choosing the one that I'm on leaves it, and so does
+  another `--seed` on a drawn puzzle.
+- With `--no-save`, or if q's save fails, q asks first, on any screen, if a puzzle of any series has a
+  star or something to undo. A second q quits. Any other key that does something withdraws the
+  question, and one that's ignored leaves it up.
+- If the program ends with my game unsaved, one line says why. Its status is the usual one.
+- Passing messages, the help page and the list don't reopen when I resume.
+- The list has the drawn puzzles, each kneaded one of this series that I've opened, and the lowest that
+  I haven't. Listing one doesn't open it. A row that's too long takes a second line.
+- Help that's opened from the list goes back to the list.
