@@ -39,7 +39,7 @@ pub type Game {
   earlier: List<Attempt> = [],
   // The difference, once the player has called the pair out.
   pub readonly called_out: Feature? = none,
-  // Whether the player has had a hint or made a wrong call. Starting over doesn't undo that.
+  // Whether a hint or a wrong call still counts against the player.
   pub readonly was_helped: Bool = false,
   pub readonly best_stars: Int = 0,
 }
@@ -57,12 +57,18 @@ pub type Game {
   // A pair is only called out for its puzzle's own difference.
   claim if @called_out is some(feature) { @puzzle.answer == :impossible(feature) }
 
-  // The puzzle stays the same, help isn't forgotten, and stars that were won aren't lost.
+  // The puzzle stays the same, and stars that were won aren't lost.
   claim every method {
     @puzzle.start == old @puzzle.start
       and @puzzle.target == old @puzzle.target
-      and (@was_helped or not old @was_helped)
       and @best_stars >= old @best_stars
+  }
+
+  // Help is only forgiven after a match, along with every move that it could have helped with.
+  claim every method {
+    if old @was_helped and not @was_helped {
+      old @trail.here == @puzzle.target and @history.is_empty() and @earlier.is_empty()
+    }
   }
 
 // Whatever the player has done, the pins and beads are where they were at the start.
@@ -151,9 +157,12 @@ pub fn Game.start_over(edit self) -> ignorable Bool {
   claim @clay() == @puzzle.start and @trail.move_count() == 0 and @called_out is none
   claim result == (not (old self).is_over() and not (old self).is_at_start())
   claim if (old self).is_over() { not @can_undo() } else { result or identical(self, old self) }
+  claim @was_helped == (old @was_helped and not (old self).is_matched())
 
   if @is_over() {
-    self = Game { ..Game.new(@puzzle), was_helped: @was_helped, best_stars: @best_stars }
+    // The hint for an impossible pair gave its answer, so that counts for good.
+    was_helped = @was_helped and not @is_matched()
+    self = Game { ..Game.new(@puzzle), was_helped, best_stars: @best_stars }
     return false
   }
 

@@ -99,6 +99,19 @@ test "taking a restart back doesn't give back the star that help has cost" {
   expect ending.contains("It matches! ★★☆") and ending.contains("You took 4 moves")
 }
 
+test "help is forgiven once the puzzle is matched and begun afresh" {
+  var app = App.new()
+  expect app.typed(each("!", "h", "h r", "! u", "!np") + play(8)).contains("It matches! ★★☆")
+  expect app.typed("np").contains("It matches! ★★☆")
+  expect app.typed("r" + play(8)).contains("It matches! ★★★")
+  expect app.typed("r!" + play(8)).contains("It matches! ★★☆")
+}
+
+test "a hint for an impossible pair counts for good" {
+  var app = App.new(4)
+  expect app.typed("h!r!r!").contains("From Bagel to Magnet  ★★☆")
+}
+
 test "r changes nothing if the clay is as it began and no moves are counted" {
   (keys, next) = (each("", "  ", " u", " r", "h"), each("", "u"))
   expect screen_after("{keys}r{next}") == screen_after("{keys}{next}")
