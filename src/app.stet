@@ -19,26 +19,43 @@ pub type Notice =
 // The drawn puzzles come first, and kneaded ones follow without end.
 pub type PuzzleNumber = Int where it >= 1
 
+// All series share the drawn puzzles, so only a kneaded one has a seed.
+pub data PuzzleId { number: PuzzleNumber, seed: u64? }
+
+pub fn PuzzleId.of(number: PuzzleNumber, seed: u64) -> PuzzleId {
+  PuzzleId { number, seed: if number > levels.all.size { seed } else { none } }
+}
+
+fn PuzzleId.is_in_series(self, seed: u64) -> Bool { @seed is none or @seed == seed }
+
+fn PuzzleId.new_game(self) -> Game {
+  if @seed is some(seed) { return Game.new(kneading.kneaded_puzzle(seed, @number)) }
+  Game.new(levels.all[@number - 1].puzzle() else panic("each level is tested"))
+}
+
 const middle = Square { column: width / 2, row: height / 2 }
 
 pub data App {
   seed: u64 = 0,
   number: PuzzleNumber = 1,
   game: Game,
-  // The other puzzles that have been opened, as the player left them.
-  set_aside: Map<Int, Game> = Map(),
+  // The other puzzles that have been opened, in any series, as the player left them. They're frozen
+  // because each key copies the App.
+  set_aside: Map<PuzzleId, Frozen<Game>> = Map(),
   cursor: Square = middle,
   notice: Notice? = none,
   is_showing_help: Bool = false,
 }
 
 pub fn App.new(number: PuzzleNumber = 1, seed: u64 = 0) -> App {
-  App { seed, number, game: new_game(number, seed) }
+  App { seed, number, game: PuzzleId.of(number, seed).new_game() }
 }
 
-fn new_game(number: PuzzleNumber, seed: u64) -> Game {
-  level = levels.all.get(number - 1) else return Game.new(kneading.kneaded_puzzle(seed, number))
-  Game.new(level.puzzle() else panic("each level is tested"))
+pub fn App.id(self) -> PuzzleId { PuzzleId.of(@number, @seed) }
+
+// This is none unless the puzzle has been opened.
+spec fn App.game_of(self, id: PuzzleId) -> Game? {
+  if id == @id() { @game } else { @set_aside.get(id).map(other => other.value) }
 }
 
 pub fn App.tip(self) -> Text {
@@ -49,16 +66,35 @@ pub fn App.tip(self) -> Text {
 
 pub fn App.total_stars(self) -> Int {
   var total = @game.best_stars
-  for _, other in @set_aside { total += other.best_stars }
+  for id, other in @set_aside {
+    if id.is_in_series(@seed) { total += other.best_stars }
+  }
+
   total
 }
 
 // Goes this many puzzles forward or back, if there's one there.
 pub fn App.turn(edit self, by: Int) {
   number = PuzzleNumber.of(@number.checked_add(by) else return) else return
-  opened = @set_aside.swap_remove(number) else new_game(number, @seed)
-  @set_aside[@number] = replace(edit @game, opened)
-  (@number, @cursor, @notice) = (number, middle, none)
+  @go_to(number, @seed)
+}
+
+pub fn App.go_to(edit self, number: PuzzleNumber, seed: u64) {
+  claim @number == number and @seed == seed
+  claim @cursor == if @id() == (old self).id() { old @cursor } else { middle }
+
+  // Every puzzle is kept as it was left, and no other is opened.
+  claim every id: PuzzleId {
+    @game_of(id) == (old self).game_of(id) or (id == @id() and (old self).game_of(id) is none)
+  }
+
+  (left, wanted) = (@id(), PuzzleId.of(number, seed))
+  (@number, @seed) = (number, seed)
+  if wanted == left { return }
+
+  opened = if @set_aside.swap_remove(wanted) is some(kept) { kept.value } else { wanted.new_game() }
+  @set_aside[left] = Frozen.of(replace(edit @game, opened))
+  (@cursor, @notice) = (middle, none)
 }
 
 // The cursor stops at the board's edge.
@@ -125,7 +161,7 @@ pub fn App.request_quit(edit self) -> Bool {
   // One press quits just if no puzzle has a star or anything to undo. Otherwise the second does.
   claim result
     == ((old self).is_asking_to_quit()
-      or (is_untouched(@game) and every _, other in @set_aside { is_untouched(other) }))
+      or (is_untouched(@game) and every _, other in @set_aside { is_untouched(other.value) }))
   claim result or identical(self, App { ..old self, notice: :confirm_quit })
 
   has_progress = @game.has_progress() or @set_aside.any((_, other) => other.has_progress())

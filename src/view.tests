@@ -385,7 +385,8 @@ test "on any screen, q quits just if the question is showing or there's nothing 
 
     size = if is_small { (60, 10) } else { (screen_columns, screen_rows) }
     was_asked = app.typed("", size).contains(question)
-    has_progress = app.total_stars() > 0 or (app.set_aside.values() + [app.game]).any(game => {
+    games = app.set_aside.map((_, other) => copy other.value) + [app.game]
+    has_progress = app.total_stars() > 0 or games.any(game => {
       var tried = copy game
       tried.undo() is not none
     })
