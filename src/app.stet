@@ -4,6 +4,7 @@ import ./figure { Square, height, width }
 import ./game { Game, Hint }
 import ./kneading
 import ./levels
+import ./listing { Listing, Row }
 import ./refusals { Refusal }
 
 // What the last key has to say for itself.
@@ -45,6 +46,8 @@ pub data App {
   cursor: Square = middle,
   notice: Notice? = none,
   is_showing_help: Bool = false,
+  // The list of puzzles, while it's open.
+  listing: Listing? = none,
 }
 
 pub fn App.new(number: PuzzleNumber = 1, seed: u64 = 0) -> App {
@@ -54,7 +57,7 @@ pub fn App.new(number: PuzzleNumber = 1, seed: u64 = 0) -> App {
 pub fn App.id(self) -> PuzzleId { PuzzleId.of(@number, @seed) }
 
 // This is none unless the puzzle has been opened.
-spec fn App.game_of(self, id: PuzzleId) -> Game? {
+fn App.game_of(self, id: PuzzleId) -> Game? {
   if id == @id() { @game } else { @set_aside.get(id).map(other => other.value) }
 }
 
@@ -150,8 +153,61 @@ pub fn App.hint(edit self) {
 }
 
 pub fn App.toggle_help(edit self) {
-  if @is_asking_to_quit() { @notice = none }
+  @withdraw_question()
   @is_showing_help = not @is_showing_help
+}
+
+// The drawn puzzles, this series' kneaded ones that have been opened, and the lowest that hasn't.
+fn App.listed_numbers(self) -> List<PuzzleNumber> {
+  var numbers = Set<PuzzleNumber>()
+  for number in 1..=levels.all.size { numbers.add(number) }
+  numbers.add(@number)
+  for id, _ in @set_aside {
+    if id.is_in_series(@seed) { numbers.add(id.number) }
+  }
+
+  var unopened: PuzzleNumber = 1
+  while numbers.has(unopened) { unopened += 1 }
+  numbers.add(unopened)
+  numbers.keys().sorted()
+}
+
+pub fn App.open_list(edit self) {
+  // Listing a puzzle doesn't open it.
+  claim identical(self, App { ..old self, listing: @listing, notice: @notice })
+
+  @withdraw_question()
+  rows = @listed_numbers().map(number => {
+    id = PuzzleId.of(number, @seed)
+    Row.of(number, @game_of(id) else id.new_game())
+  })
+
+  selected = rows.find_where(row => row.number == @number) else panic("this puzzle is listed")
+  @listing = Listing { rows, selected }
+}
+
+pub fn App.move_selection(edit self, down: Int) {
+  @withdraw_question()
+  if edit @listing is some(listing) { listing.move_selection(down) }
+}
+
+pub fn App.jump_selection(edit self) {
+  @withdraw_question()
+  if edit @listing is some(listing) { listing.jump() }
+}
+
+pub fn App.go_to_selection(edit self) {
+  if @listing is some(listing) { @go_to(listing.selected_row().number, @seed) }
+  @close_list()
+}
+
+pub fn App.close_list(edit self) {
+  @withdraw_question()
+  @listing = none
+}
+
+fn App.withdraw_question(edit self) {
+  if @is_asking_to_quit() { @notice = none }
 }
 
 pub fn App.is_asking_to_quit(self) -> Bool { @notice is :confirm_quit }

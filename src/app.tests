@@ -20,3 +20,28 @@ test "another seed centers the cursor only if it's another puzzle" {
   app.go_to(number, seed: 6)
   expect app.cursor == Square { column, row: 6 }
 }
+
+fn App.listed(edit self) -> List<Row> {
+  @open_list()
+  (@listing else panic("it was just opened")).rows
+}
+
+test "the list has the drawn puzzles, this series' opened ones and the lowest other" {
+  var app = App.new(17, seed: 5)
+  for (number, seed) in [(15, 6), (20, 6), (14, 5), (2, 5)] { app.go_to(number, u64(seed)) }
+  for _ in 0..2 {
+    expect app.listed().map(row => row.number) == List.filled_by(15, index => index + 1) + [17]
+  }
+}
+
+test "a row says how its puzzle stands now, whatever its best stars" {
+  var app = App.new(4)
+  app.jump()
+  app.lift_or_place()
+  app.start_over()
+  expect app.listed()[3] is Row { best_stars: 0, standing: :begun, .. }
+  app.call_out()
+  expect app.listed()[3] is Row { best_stars: 3, standing: :called_out, .. }
+  app.start_over()
+  expect app.listed()[3] is Row { best_stars: 3, standing: :untouched, .. }
+}

@@ -1,0 +1,50 @@
+// The list of puzzles, and its selection. This module knows nothing about the screen.
+import ./figure { Figure }
+import ./game { Game, max_stars }
+
+pub table Standing | label: Str {
+  untouched        | ""
+  begun            | "begun"
+  matched          | "matched"
+  called_out       | "called out"
+}
+
+// A row has no Puzzle, so that whatever draws it can't give the answer away.
+pub data Row { number: Int, title: Text, best_stars: Int, standing: Standing, target: Figure }
+
+pub fn Row.of(number: Int, game: Game) -> Row {
+  Row {
+    number,
+    title: game.puzzle.title,
+    best_stars: game.best_stars,
+    standing: standing_of(game),
+    target: game.puzzle.target.figure,
+  }
+}
+
+fn standing_of(game: Game) -> Standing {
+  if game.is_matched() { return :matched }
+  if game.called_out is not none { return :called_out }
+  if game.can_undo() { :begun } else { :untouched }
+}
+
+fn Row.lacks_stars(self) -> Bool { @best_stars < max_stars }
+
+pub data Listing { rows: List<Row>, selected: Size } where selected < rows.size
+
+pub fn Listing.selected_row(self) -> read Row { @rows[@selected] }
+
+// The selection stops at the ends.
+pub fn Listing.move_selection(edit self, down: Int) {
+  @selected = (@selected + down).clamp(0, @rows.size - 1)
+}
+
+// Selects the next row that lacks a star, wrapping round.
+pub fn Listing.jump(edit self) {
+  below = @selected + 1
+  if @rows[below..].find_where(row => row.lacks_stars()) is some(offset) {
+    @selected = below + offset
+  } else if @rows.find_where(row => row.lacks_stars()) is some(index) {
+    @selected = index
+  }
+}
