@@ -29,7 +29,9 @@ pub fn look(edit app: App, keys: Str = "") -> Screen {
   Screen {
     lines: frame.text().lines().map(line => copy line),
     cells: frame.runs().map(runs => {
-      runs.flat_map(run => run.text.char_list().map(char => (char, run.style)))
+      var row = runs.flat_map(run => run.text.char_list().map(char => (char, run.style)))
+      row.grow_to(74, (' ', Style {}))  // The runs leave out the blanks at the end of a row.
+      row
     }),
   }
 }
@@ -52,6 +54,11 @@ pub fn Screen.board(self, panel: Panel) -> List<Tile> {
   (before, top) = @find(panel.title, marker: "╭")
   left = before.char_list().find_last_where(char => char == '╭') else panic("it has no corner")
   figure.squares.map(square => @tile_at(left + 1 + 2 * square.column, top + 1 + square.row))
+}
+
+// The tiles of the target that's beside the list, in the same order.
+pub fn Screen.listed_target(self) -> List<Tile> {
+  figure.squares.map(square => @tile_at(40 + 2 * square.column, 2 + square.row))
 }
 
 // The tile that the legend gives this meaning.

@@ -7,6 +7,8 @@ import ./differences { Feature }
 import ./figure { Figure }
 import ./game { Game, max_stars }
 
+part list_view
+
 // A panel's border takes a cell on each side.
 const panel_columns = board.columns + 2
 const panel_rows = board.rows + 2
@@ -16,6 +18,7 @@ const screen_rows = panel_rows + 8
 
 const dim = Style { dim: true }
 const bold = Style { bold: true }
+const gold = Style { color: :yellow }
 const warning = Style { color: :red, bold: true }
 const success = Style { color: :green, bold: true }
 
@@ -29,9 +32,14 @@ pub fn show(edit app: App) {
     } else {
       handle_keys(edit app)
       margin = ((columns - screen_columns) / 2, (rows - screen_rows) / 2)
-      ui.column(padding: margin, () => if app.is_showing_help { help(app) } else { screen(app) })
+      ui.column(padding: margin, () => page(app))
     }
   })
+}
+
+fn page(app: App) {
+  if app.is_showing_help { return help(app) }
+  if app.listing is some(listing) { list_screen(app, listing) } else { screen(app) }
 }
 
 fn is_typed(char: Char) -> Bool { ui.is_pressed(:char(char)) }
@@ -43,6 +51,9 @@ fn handle_keys(edit app: App) {
     return
   }
 
+  if app.listing is not none { return handle_list_keys(edit app) }
+
+  if is_typed('l') { app.open_list() }
   if is_typed('n') { app.turn(1) }
   if is_typed('p') { app.turn(-1) }
   if is_typed('r') { app.start_over() }
@@ -79,10 +90,14 @@ fn quit_question(app: App) {
 fn heading(app: App) {
   ui.row(() => {
     ui.label("{app.number}. {app.game.puzzle.title}  ", style: bold)
-    ui.label(stars_text(app.game.best_stars), style: Style { color: :yellow })
+    ui.label(stars_text(app.game.best_stars), style: gold)
     ui.spacer()
-    ui.label("{app.total_stars().with_noun("star", "stars")} in all", style: dim)
+    total_stars(app)
   })
+}
+
+fn total_stars(app: App) {
+  ui.label("{app.total_stars().with_noun("star", "stars")} in all", style: dim)
 }
 
 fn stars_text(stars: Int) -> Text { "★".repeat(stars) + "☆".repeat(max_stars - stars) }
@@ -193,11 +208,24 @@ table feature_topic(feature: Feature) -> Str {
 
 fn key_rows(game: Game) {
   if game.is_over() {
-    return key_row([("n", "next puzzle"), ("p", "previous"), ("r", "play again"), ("q", "quit")])
+    return key_row([
+      ("n", "next puzzle"),
+      ("p", "previous"),
+      ("r", "play again"),
+      ("l", "list"),
+      ("q", "quit"),
+    ])
   }
 
   verb = if game.clay().is_holding { "place" } else { "lift " }
-  key_row([("Arrows", "move"), ("Tab", "jump"), ("Space", verb), ("u", "undo"), ("r", "restart")])
+  key_row([
+    ("Arrows", "move"),
+    ("Tab", "jump"),
+    ("Space", verb),
+    ("u", "undo"),
+    ("r", "restart"),
+    ("l", "list"),
+  ])
   key_row([
     ("!", "it's impossible"),
     ("h", "hint"),
@@ -221,7 +249,6 @@ const help_text = """
   Make your clay match the target. Lift a square from an edge, and place it
   on another. You may never split, join, open or close anything, or leave
   clay touching only at a corner. Pins and beads stay where they are.
-
   Some pairs are impossible, because they differ in their pieces, in their
   holes, or in what lies inside what. Call those out instead.
 
@@ -234,15 +261,16 @@ const help_text = """
   !                 Call the pair impossible.
   h                 Get a hint. It looks for a short way on from here.
   n, p              Go to the next or the previous puzzle.
+  l                 List the puzzles, and choose one.
 
-  A puzzle is worth three stars. You lose one if you need a hint or make a
-  wrong call, and one if you take more moves than par.
+  A puzzle is worth three stars. You lose one for more moves than par, and
+  one for a hint or a wrong call, until you match it and start over. On an
+  impossible pair, a hint costs its star for good.
   """
 
 fn help(app: App) {
   ui.label("From Doughnut to Mug", style: bold)
-  ui.label("")
   ui.text(help_text)
   ui.column(height: :fixed(1), () => quit_question(app))
-  key_row([("Esc", "back to the puzzle"), ("q", "quit (it asks first if you'd lose progress)")])
+  key_row([("Esc", "back"), ("q", "quit (it asks first if you'd lose progress)")])
 }

@@ -309,7 +309,7 @@ test "kneaded puzzles follow the drawn ones, up to the largest number" {
 }
 
 test "any keys, on a terminal of any size, leave a screen" (choices: List<u8>, size: (u8, u8)) {
-  keys = "wasd\t\t  \ruhhh!rnp?x"
+  keys = "wasd\t\t  \ruhhh!rnp?lx"
   var app = App.new(levels.all.size - 1)
   for choice in choices {
     expect not app.typed(keys[choice % keys.size..][..1]).contains("…")
@@ -364,8 +364,9 @@ test "a terminal that's too small shows as much of the question as fits" {
 
 test "any other key that does something withdraws the question, and does its usual job" {
   (before, keys) = each(
-    ("n\t \t ", "w a s d \t \r u \x7f r h ! n p ?"),
-    ("nnn!", "r n p ?"),
+    ("n\t \t ", "w a s d \t \r u \x7f r h ! n p ? l"),
+    ("nnn!", "r n p ? l"),
+    (" l", "w s \x1b[5~ \x1b[6~ \t \r \x1b[27u l ?"),
     (" ?", "? \r \x1b[27u"),
   )
   for key in keys.split(' ') {
@@ -377,7 +378,22 @@ test "any other key that does something withdraws the question, and does its usu
 test "on any screen, q quits just if the question is showing or there's nothing to lose" (
   presses: List<(u8, Bool)>,
 ) {
-  keys: List<Str> = ["q", "q", " ", "\t ", solve_first, "u", "r", "!", "n", "nnn", "p", "?", "x"]
+  keys: List<Str> = [
+    "q",
+    "q",
+    " ",
+    "\t ",
+    solve_first,
+    "u",
+    "r",
+    "!",
+    "n",
+    "nnn",
+    "p",
+    "?",
+    "l",
+    "x",
+  ]
   var app = App.new()
   for (choice, is_small) in presses {
     key = keys[choice % keys.size]
