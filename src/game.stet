@@ -8,6 +8,8 @@ import ./refusals
 import ./routes { Route, leads }
 import ./shortcuts
 
+part progress
+
 pub const max_stars = 3
 
 pub type Hint = move(Square) | compare(Feature)

@@ -34,6 +34,24 @@ pub fn Route.at(goal: Clay) -> Route {
   Route { here: goal, goal, steps: [] }
 }
 
+// The way back to `goal` after these steps away from it. Returns none if any of them isn't legal.
+pub fn Route.walked(goal: Clay, steps: [Square]) -> Route? {
+  claim if result is some(route) {
+    route.goal == goal and leads(route.here, steps, goal) and route.here.amount() == goal.amount()
+  }
+
+  var route = Route.at(goal)
+  for index, square in steps {
+    invariant route.goal == goal and leads(route.here, steps[..index], goal)
+    invariant route.here.amount() == goal.amount()
+
+    if not route.here.can_move(square) { return none }
+    route.step(square)
+  }
+
+  route
+}
+
 pub fn Route.next(self) -> Square? {
   claim result == @steps.last()
   claim if result is some(square) { @here.can_move(square) }
