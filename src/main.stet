@@ -4,18 +4,25 @@
 import cli
 import io
 import screen_io { ScreenIo }
+import settings
 import terminal
 import extra/term_ui as ui
 import ./app { App, PuzzleNumber }
+import ./save_folder { Problem, SaveFolder }
 import ./view
 
 // A puzzle: reshape clay without tearing it or changing its holes.
+// Your game is kept in ~/.doughnut, and carries on where you left it.
 data Options {
-  puzzle: PuzzleNumber = 1,  // begin at this puzzle
-  seed: u64?,                // repeat the kneaded puzzles of an earlier game
-}
+  puzzle: PuzzleNumber?,  // go to this puzzle
+  seed: u64?,             // switch to this series of kneaded puzzles
+  save: cli.File?,        // keep the game in this folder instead of ~/.doughnut
+  no_save: Bool,          // don't read or write a saved game
+} where save is none or not no_save, "--save and --no-save can't be used together"
 
-Options is cli.Cli { puzzle as "--puzzle N", seed as "--seed N" }
+Options is cli.Cli {
+  puzzle as "--puzzle N", seed as "--seed N", save as "--save FOLDER"
+}
 
 // A seed is shown on the screen, so a fresh one is kept short enough to type.
 const fresh_seeds = 1_000_000
@@ -23,30 +30,71 @@ const fresh_seeds = 1_000_000
 // How long the program has to finish after a signal such as SIGTERM.
 const time_to_stop = 5s
 
-// Takes over the terminal, runs the view until it ends, and then puts the terminal back.
-fn run_on_screen(edit app: App) -> ui.Ending {
-  (ending, received) = terminal.full_screen(time_to_stop, screen => with ScreenIo = screen.io() {
-    ui.run(
-      edit app,
-      ui.Options { uses_mouse: false, uses_alt: false },
-      (edit draft, edit provider) => with ui.View = edit provider { view.show(edit draft) },
-    )
-  })
+// Returns none if there's no home folder to keep the game under.
+fn Options.folder(self) -> Path? {
+  if @save is some(chosen) { return chosen.path() }
+  settings.path("HOME/.doughnut") catch _ { none }
+}
 
-  // If a signal stopped the program, it exits by that signal once main has returned.
-  if received is some(signal) { Signals.exit_with_signal(signal) }
+fn Options.applied_to(self, take saved: App?) -> App {
+  var app = saved else return App.new(@puzzle else 1, @seed else u64(Random.below(fresh_seeds)))
+  app.go_to(@puzzle else app.number, @seed else app.seed)
+  app
+}
+
+fn run_view(edit app: App) -> ui.Ending {
+  ui.run(
+    edit app,
+    ui.Options { uses_mouse: false, uses_alt: false },
+    (edit draft, edit provider) => with ui.View = edit provider { view.show(edit draft) },
+  )
+}
+
+fn run_and_save(edit app: App, edit folder: SaveFolder) -> ui.Ending {
+  ending = run_view(edit app)
+  as_cleanup(() => folder.save(app)) catch e { Log.line("doughnut: the game wasn't saved: {e}") }
   ending
 }
 
-fn main() -> u8 {
-  options = cli.read<Options>("doughnut") catch e { return cli.report(e) }
-  var app = App.new(options.puzzle, options.seed else u64(Random.below(fresh_seeds)))
-  ending = run_on_screen(edit app) catch e {
+// Takes over the terminal until `run` ends, and returns the exit code.
+fn on_screen(run: fn(terminal.Screen) -> ui.Ending) -> u8 {
+  (ending, received) = terminal.full_screen(time_to_stop, screen => run(screen)) catch e {
     return io.report(1, "doughnut: can't use the terminal: {e}")
   }
 
+  // If a signal stopped the program, it exits by that signal once main has returned.
+  if received is some(signal) { Signals.exit_with_signal(signal) }
   match ending {
     :quit => 0
     :interrupted => 130  // as a shell reports Ctrl-C
   }
+}
+
+fn problem_text(problem: Problem, folder: Path) -> LogLine {
+  match problem {
+    :not_made(e) => "can't make the folder {folder}: {e}"
+    :unreadable(e) => "can't read the folder {folder}: {e}"
+    :in_use => "another copy is using the folder {folder}"
+    :damaged => "the game in the folder {folder} is damaged"
+  }
+}
+
+fn refuse(reason: LogLine) -> u8 {
+  io.report(1, "doughnut: {reason}. Use --no-save to play without saving.")
+}
+
+fn play_saved_game(options: Options) -> u8 {
+  path = options.folder() else return refuse("can't find the folder ~/.doughnut without HOME")
+  var folder = SaveFolder.open(path) catch e { return refuse(problem_text(e, path)) }
+  saved = folder.load() catch e { return refuse(problem_text(e, path)) }
+  var app = options.applied_to(saved)
+  on_screen(screen => with ScreenIo = screen.io() { run_and_save(edit app, edit folder) })
+}
+
+pub fn main() -> u8 {
+  options = cli.read<Options>("doughnut") catch e { return cli.report(e) }
+  if not options.no_save { return play_saved_game(options) }
+
+  var app = options.applied_to(none)
+  on_screen(screen => with ScreenIo = screen.io() { run_view(edit app) })
 }

@@ -1,10 +1,17 @@
 // These tests run the real main on a fake terminal. Time is simulated, so waiting takes no time.
 import sockets { FakeSignals }
-import system { FakeEnv, FakeLog, FakeStdin, FakeStdout }
+import system { FakeDisk, FakeEnv, FakeLog, FakeStdin, FakeStdout }
 import unix { FakeTerminal }
 import extra/tui
 
-with Env = FakeEnv.new(),
+fn env_with_home() -> FakeEnv {
+  var env = FakeEnv.new()
+  env.vars["HOME"] = "/home/me"
+  env
+}
+
+with Env = env_with_home(),
+  Fs, Disk, FileInfo, FileControl = FakeDisk.new(),
   Log = FakeLog.new(),
   Signals = FakeSignals.new(),
   Stdin = FakeStdin { input: [], stays_open: true },
@@ -56,4 +63,10 @@ test "--puzzle and --seed choose where to begin" {
 test "there's no puzzle 0" {
   Env.arguments = ["--puzzle", "0"]
   expect main() == 2 and Terminal.mode is :normal
+}
+
+test "--save with --no-save is a usage error" {
+  Env.arguments = ["--save", "folder", "--no-save"]
+  run_as_written()
+  expect main() == 2 and not Fs.is_folder("folder")
 }

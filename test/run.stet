@@ -4,7 +4,6 @@
 import exec
 import net
 import random
-import settings
 import tasks
 import extra/tui
 
@@ -41,7 +40,7 @@ fn expect_quick_hint(terminal: net.Conn, edit screen: tui.Pane) {
 }
 
 fn main() {
-  program = settings.program("PROGRAM") else panic("PROGRAM isn't set")
+  program = Env.get("PROGRAM") else panic("PROGRAM isn't set")
   options = exec.Start {
     input: :terminal,
     output: :terminal,
@@ -50,7 +49,7 @@ fn main() {
     input_permit: exec.any_input(),
   }
 
-  :started(child) = exec.start(program, options) else panic("it didn't start")
+  :started(child) = exec.start("{program} --save game", options) else panic("it didn't start")
   terminal = Exec.stream(child, :input) else panic("it has no terminal")
   var screen = tui.Pane.new(80, 24, 0)
   wait_for(terminal, edit screen, "From Brick to Boot")

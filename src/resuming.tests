@@ -1,0 +1,153 @@
+// These run several copies of the program, in turn or at once, on a simulated machine.
+import extra/tui
+import server/scenarios {
+  HostProcess, becomes_true, read_file_bytes, start_command, wait, write_file,
+}
+import ./main
+
+const home_game = "/home/me/.doughnut/game"
+
+fn on_machine(scene: fn()) {
+  scenarios.run(main.main, autostart: false, settings: ["HOME=/home/me"], scene)
+}
+
+fn screen_of(game: HostProcess) -> Text {
+  var pane = tui.Pane.new(80, 24, 0)
+  _ = pane.push(game.terminal_output().bytes)
+  pane.frame(0).text()
+}
+
+fn press(game: HostProcess, keys: Str) -> Text {
+  game.type_text(keys)
+  wait(100ms)
+  screen_of(game)
+}
+
+fn begin(arguments: Str = "") -> HostProcess {
+  game = start_command(arguments, has_terminal: true)
+  expect becomes_true(1s, () => screen_of(game).contains("q quit"))
+  game
+}
+
+fn quit(game: HostProcess, keys: Str = "") {
+  game.type_text("{keys}qq")
+  expect game.wait_for_exit(1s) == 0
+}
+
+fn play(steps: Int) -> Text { "\t ".repeat(steps) }
+
+fn expect_refusal(arguments: Str, reason: Str, folder: Str) {
+  game = start_command(arguments, has_terminal: true)
+  expect game.wait_for_exit(1s) == 1
+  said = game.stderr()
+  expect said.lines().size == 1 and said.contains(reason)
+  expect said.contains(folder) and said.contains("--no-save")
+}
+
+test "undo goes back through a restart from before quitting" with scenarios {
+  (arguments, file) = each(("", home_game), ("--save new/folder", "new/folder/game"))
+  on_machine(() => {
+    quit(begin(arguments), play(3) + "r")
+    expect read_file_bytes(file) is not none
+
+    game = begin(arguments)
+    expect screen_of(game).contains("Hand: empty    Moves: 0    Left to fill: 4\n\n\n")
+    expect press(game, "u").contains("Hand: full     Moves: 1    Left to fill: 3")
+    expect press(game, "uuu").contains("Hand: empty    Moves: 0    Left to fill: 4\n\n\n")
+    expect press(game, "u").contains("There's nothing to undo.")
+    quit(game)
+  })
+}
+
+test "neither Ctrl-C nor q forgives help" with scenarios {
+  on_machine(() => {
+    first = begin()
+    first.type_text("!\x03")
+    expect first.wait_for_exit(1s) == 130
+
+    second = begin()
+    expect press(second, play(8)).contains("It matches! ★★☆")
+    quit(second)
+
+    third = begin()
+    expect screen_of(third).contains("It matches! ★★☆")
+    expect press(third, "r" + play(8)).contains("It matches! ★★★")
+    quit(third)
+  })
+}
+
+test "a signal saves the seed, the puzzle, the clay and the cursor" with scenarios {
+  on_machine(() => {
+    first = begin("--puzzle 14")
+    screen = press(first, play(3) + "w")
+    first.signal(each(:term, :hup))
+    expect first.wait_for_exit(1s) is not none
+
+    second = begin(each("", "--puzzle 14"))
+    expect screen_of(second) == screen
+    quit(second)
+  })
+}
+
+fn play_three_puzzles() {
+  quit(begin("--seed 5 --puzzle 4"), "!")
+  quit(begin("--puzzle 19"), "!")
+  quit(begin("--puzzle 16"), play(16))
+}
+
+test "--seed keeps the puzzle's number, and the other series waits" with scenarios {
+  on_machine(() => {
+    play_three_puzzles()
+    for (seed, title, status, stars) in [
+      (6, "16. From Lump to Snail", "Moves: 0    Left to fill: 12", 3),
+      (5, "16. From Lump to Doughnut", "Moves: 8    Left to fill: 5", 6),
+    ] {
+      game = begin("--seed {seed}")
+      screen = screen_of(game)
+      expect screen.contains(title) and screen.contains(status)
+      expect screen.contains(" {stars} stars in all")
+      quit(game)
+    }
+  })
+}
+
+test "a second copy is refused, unless it doesn't save" with scenarios {
+  on_machine(() => {
+    first = begin()
+    _ = press(first, play(2))
+    expect_refusal("", "another copy", "/home/me/.doughnut")
+
+    unsaved = begin("--no-save")
+    expect screen_of(unsaved).contains("Moves: 0")
+    expect press(unsaved, play(1) + "q").contains("Press q again")
+    quit(first)
+    quit(unsaved)
+
+    again = begin()
+    expect screen_of(again).contains("Moves: 1    Left to fill: 3")
+    quit(again)
+  })
+}
+
+test "a damaged game is refused, and left as it was" with scenarios {
+  on_machine(() => {
+    play_three_puzzles()
+    saved = read_file_bytes(home_game) else panic("it wasn't saved")
+    for damaged in [saved[..saved.size / 2], saved[..0], "hello".bytes] {
+      write_file(home_game, damaged)
+      expect_refusal("", "is damaged", "/home/me/.doughnut")
+      expect read_file_bytes(home_game) == damaged
+    }
+  })
+}
+
+test "a folder that can't be found, made or read is refused" with scenarios {
+  scenarios.run(main.main, autostart: false, settings: ["HOME="], () => {
+    write_file("plain", "a file")
+    write_file("odd/game/inside", "a file")
+    expect_refusal("", "can't find", "~/.doughnut")
+    expect_refusal("--save plain/below", "can't make", "plain/below")
+    expect_refusal("--save odd", "can't read", "odd")
+    quit(begin("--no-save"))
+  })
+}
