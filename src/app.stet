@@ -48,6 +48,7 @@ pub data App {
   is_showing_help: Bool = false,
   // The list of puzzles, while it's open.
   listing: Listing? = none,
+  has_save_failed: Bool = false,
 }
 
 pub fn App.new(number: PuzzleNumber = 1, seed: u64 = 0) -> App {
@@ -212,16 +213,18 @@ fn App.withdraw_question(edit self) {
 
 pub fn App.is_asking_to_quit(self) -> Bool { @notice is :confirm_quit }
 
-// Returns whether to quit now. Nothing is saved, so this asks first if there's progress to lose.
-pub fn App.request_quit(edit self) -> Bool {
-  // One press quits just if no puzzle has a star or anything to undo. Otherwise the second does.
+// Returns whether to quit now. This asks first if there's progress to lose.
+pub fn App.request_quit(edit self, is_saved: Bool) -> Bool {
+  // One press quits just if the game is saved, or no puzzle has a star or anything to undo.
+  // Otherwise the second does.
   claim result
-    == ((old self).is_asking_to_quit()
+    == (is_saved
+      or (old self).is_asking_to_quit()
       or (is_untouched(@game) and every _, other in @set_aside { is_untouched(other.value) }))
   claim result or identical(self, App { ..old self, notice: :confirm_quit })
 
   has_progress = @game.has_progress() or @set_aside.any((_, other) => other.has_progress())
-  if not has_progress or @is_asking_to_quit() { return true }
+  if is_saved or not has_progress or @is_asking_to_quit() { return true }
 
   @notice = :confirm_quit
   false

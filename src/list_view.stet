@@ -20,12 +20,13 @@ fn handle_list_keys(edit app: App) {
 }
 
 fn list_screen(app: App, listing: Listing) {
-  ui.row(height: :fixed(2), () => {
+  ui.row(() => {
     ui.label("Your puzzles", style: bold)
     ui.spacer()
     total_stars(app)
   })
 
+  with_save_warning(app, () => {})
   ui.row(height: :fixed(list_lines), () => {
     ui.column(width: :fixed(list_columns), () => scrolled_rows(listing))
     ui.canvas(draw: (edit frame) => board.draw_figure(edit frame, listing.selected_row().target))

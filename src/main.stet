@@ -5,9 +5,11 @@ import cli
 import io
 import screen_io { ScreenIo }
 import settings
+import tasks
 import terminal
 import extra/term_ui as ui
 import ./app { App, PuzzleNumber }
+import ./autosave { Saves, Tray }
 import ./save_folder { Problem, SaveFolder }
 import ./view
 
@@ -42,16 +44,38 @@ fn Options.applied_to(self, take saved: App?) -> App {
   app
 }
 
-fn run_view(edit app: App) -> ui.Ending {
-  ui.run(
-    edit app,
-    ui.Options { uses_mouse: false, uses_alt: false },
-    (edit draft, edit provider) => with ui.View = edit provider { view.show(edit draft) },
-  )
+fn screen_options() -> ui.Options { ui.Options { uses_mouse: false, uses_alt: false } }
+
+fn run_unsaved(edit app: App) -> ui.Ending {
+  ui.run(edit app, screen_options(), (edit draft, edit provider) => with ui.View = edit provider {
+    view.show(edit draft)
+  })
+}
+
+fn show_and_save(edit app: App) {
+  // Ctrl-Z stops the task that saves too, perhaps for good.
+  ui.intercept_keys(event => {
+    if event is :key(:char('z'), :ctrl) { _ = autosave.save_now(app) }
+    false
+  })
+
+  app.has_save_failed = Saves.has_failed()
+  view.show(edit app, save: latest => autosave.save_now(latest))
+  Saves.offer(app)
 }
 
 fn run_and_save(edit app: App, edit folder: SaveFolder) -> ui.Ending {
-  ending = run_view(edit app)
+  options = ui.Options { ..screen_options(), redraw_on: autosave.has_news }
+  ending = with Saves = Tray {} {
+    tasks.cancel_when_with(
+      edit folder,
+      () => ui.run(edit app, options, (edit draft, edit provider) => with ui.View = edit provider {
+        show_and_save(edit draft)
+      }),
+      lent => autosave.keep_saving(edit lent),
+    )
+  }
+
   as_cleanup(() => folder.save(app)) catch e { Log.line("doughnut: the game wasn't saved: {e}") }
   ending
 }
@@ -96,5 +120,5 @@ pub fn main() -> u8 {
   if not options.no_save { return play_saved_game(options) }
 
   var app = options.applied_to(none)
-  on_screen(screen => with ScreenIo = screen.io() { run_view(edit app) })
+  on_screen(screen => with ScreenIo = screen.io() { run_unsaved(edit app) })
 }

@@ -1,7 +1,7 @@
 // These run several copies of the program, in turn or at once, on a simulated machine.
 import extra/tui
 import server/scenarios {
-  HostProcess, becomes_true, read_file_bytes, start_command, wait, write_file,
+  HostProcess, becomes_true, read_file_bytes, set_disk_fault, start_command, wait, write_file,
 }
 import ./main
 
@@ -19,7 +19,7 @@ fn screen_of(game: HostProcess) -> Text {
 
 fn press(game: HostProcess, keys: Str) -> Text {
   game.type_text(keys)
-  wait(100ms)
+  wait(250ms)
   screen_of(game)
 }
 
@@ -30,7 +30,7 @@ fn begin(arguments: Str = "") -> HostProcess {
 }
 
 fn quit(game: HostProcess, keys: Str = "") {
-  game.type_text("{keys}qq")
+  game.type_text("{keys}q")
   expect game.wait_for_exit(1s) == 0
 }
 
@@ -149,5 +149,76 @@ test "a folder that can't be found, made or read is refused" with scenarios {
     expect_refusal("--save plain/below", "can't make", "plain/below")
     expect_refusal("--save odd", "can't read", "odd")
     quit(begin("--no-save"))
+  })
+}
+
+test "a game that's killed comes back, and its hints go through the same squares" with scenarios {
+  set_time_limit(120s)
+  on_machine(() => {
+    (killed, unbroken) = (begin("--puzzle 12"), begin("--puzzle 12 --no-save"))
+    for game in [killed, unbroken] { _ = press(game, play(52) + "h h h ") }
+    wait(750ms)
+    killed.signal(:kill)
+    expect killed.wait_for_exit(1s) is not none
+
+    resumed = begin()
+    expect screen_of(resumed).contains("Hand: full     Moves: 26")
+    expect screen_of(resumed) == screen_of(unbroken)
+    while not screen_of(resumed).contains("It matches") {
+      expect press(resumed, "h ") == press(unbroken, "h ")
+    }
+
+    quit(resumed)
+    quit(unbroken, "q")
+  })
+}
+
+test "play goes on while saves fail, and q asks until one works" with scenarios {
+  on_machine(() => {
+    game = begin()
+    _ = press(game, play(1))
+    wait(2s)
+    saved = read_file_bytes(home_game)
+    set_disk_fault(each(:full, :error))
+    game.type_text(play(1))
+    expect becomes_true(1s, () => screen_of(game).contains("Not saved"))
+    expect press(game, "l").contains("Not saved") and press(game, "lq").contains("Press q again")
+    expect read_file_bytes(home_game) == saved
+
+    set_disk_fault(:ok)
+    game.type_text(play(1))
+    expect becomes_true(1s, () => not screen_of(game).contains("Not saved"))
+    quit(game)
+
+    again = begin()
+    expect screen_of(again).contains("Hand: full     Moves: 1    Left to fill: 3")
+    quit(again)
+  })
+}
+
+test "q asks if its own save is the first to fail, and a second q says why" with scenarios {
+  on_machine(() => {
+    game = begin()
+    wait(1s)
+    set_disk_fault(:full)
+    expect press(game, play(1) + "q").contains("Press q again")
+    quit(game)
+    expect game.terminal_output().contains("the game wasn't saved")
+  })
+}
+
+test "q on a slow disk waits for the latest change, and not just the save under way"
+    with scenarios {
+  on_machine(() => {
+    game = begin()
+    set_disk_fault(:slow(300ms))
+    for _ in 0..5 { _ = press(game, play(1)) }
+    game.type_text(play(1) + each("q", "\x03"))
+    expect game.wait_for_exit(5s) is not none
+
+    set_disk_fault(:ok)
+    again = begin()
+    expect screen_of(again).contains("Hand: empty    Moves: 3")
+    quit(again)
   })
 }

@@ -22,12 +22,14 @@ const gold = Style { color: :yellow }
 const warning = Style { color: :red, bold: true }
 const success = Style { color: :green, bold: true }
 
-// This runs again after every key, so the state only changes inside a handler.
-pub fn show(edit app: App) {
+// This runs again after every key, so the state only changes inside a handler. `save` is
+// called before quitting, and returns whether it worked.
+pub fn show(edit app: App, save: fn(App) -> Bool = never_saves) {
   ui.with_size((columns, rows) => {
-    if is_typed('q') and app.request_quit() { ui.quit() }
+    if is_typed('q') and app.request_quit(is_saved: save(app)) { ui.quit() }
     if columns < screen_columns or rows < screen_rows {
       quit_question(app)
+      save_warning(app)
       ui.text("Make the terminal at least {screen_columns} by {screen_rows}, or press q to quit.")
     } else {
       handle_keys(edit app)
@@ -36,6 +38,8 @@ pub fn show(edit app: App) {
     }
   })
 }
+
+pub fn never_saves(_app: App) -> Bool { false }
 
 fn page(app: App) {
   if app.is_showing_help { return help(app) }
@@ -75,7 +79,7 @@ fn screen(app: App) {
   ui.label(app.tip())
   ui.row(gap: panel_gap, () => boards(app))
   legend()
-  status(app.game)
+  with_save_warning(app, () => status(app.game))
   ui.column(height: :fixed(2), () => message(app))
   key_rows(app.game)
 
@@ -85,6 +89,19 @@ fn screen(app: App) {
 
 fn quit_question(app: App) {
   if app.is_asking_to_quit() { ui.text(notice_text(:confirm_quit), style: bold) }
+}
+
+fn save_warning(app: App) {
+  if app.has_save_failed { ui.label("Not saved", style: warning) }
+}
+
+// Draws a row that has the warning, if any, at its right.
+fn with_save_warning(app: App, left: fn()) {
+  ui.row(height: :fixed(1), () => {
+    left()
+    ui.spacer()
+    save_warning(app)
+  })
 }
 
 fn heading(app: App) {
@@ -269,8 +286,8 @@ const help_text = """
   """
 
 fn help(app: App) {
-  ui.label("From Doughnut to Mug", style: bold)
+  with_save_warning(app, () => ui.label("From Doughnut to Mug", style: bold))
   ui.text(help_text)
   ui.column(height: :fixed(1), () => quit_question(app))
-  key_row([("Esc", "back"), ("q", "quit (it asks first if you'd lose progress)")])
+  key_row([("Esc", "back"), ("q", "quit (it saves, or asks first if you'd lose progress)")])
 }

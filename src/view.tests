@@ -416,3 +416,14 @@ test "on any screen, q quits just if the question is showing or there's nothing 
     if key == "q" { app = asked }
   }
 }
+
+test "every screen says so when the game isn't saved, and loses nothing by it" {
+  var app = App.new()
+  screen = app.typed(each("", "l", "?", solve_first, "nnn!") + each("", " q"))
+  expect not screen.contains("Not saved")
+
+  app.has_save_failed = true
+  (before, some(after)) = app.typed("").cut_text("Not saved") else panic("it doesn't say so")
+  expect "{before}{after}".words().list() == screen.words().list()
+  expect app.typed("", (60, 10)).contains("Not saved")
+}

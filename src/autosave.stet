@@ -1,0 +1,54 @@
+// Saves the game during play. One task does all the writing, so saves are never out of order, and a
+// slow disk doesn't hold up the screen.
+import tasks
+import ./app { App }
+import ./save_folder { SaveFolder }
+
+// Keys that come faster than this are saved together.
+const pause_between_saves = 100ms
+
+const has_offer = tasks.Notify.new()
+const has_outcome = tasks.Notify.new()
+
+// This wakes when saving stops working, or works again.
+pub const has_news = tasks.Notify.new()
+
+pub shared port Saves = Tray { offer, begin, finish, is_idle, has_failed }
+
+pub data Tray { waiting: App? = none, is_writing: Bool = false, did_last_fail: Bool = false }
+
+fn Tray.offer(edit self, take app: App) {
+  @waiting = app
+  has_offer.wake_all()
+}
+
+fn Tray.begin(edit self) -> App? {
+  @is_writing = @waiting is not none
+  @waiting.take()
+}
+
+fn Tray.finish(edit self, has_failed: Bool) {
+  if has_failed != @did_last_fail { has_news.wake_all() }
+  (@is_writing, @did_last_fail) = (false, has_failed)
+  has_outcome.wake_all()
+}
+
+fn Tray.is_idle(self) -> Bool { @waiting is none and not @is_writing }
+
+fn Tray.has_failed(self) -> Bool { @did_last_fail }
+
+// Returns whether it worked.
+pub fn save_now(app: App) -> Bool {
+  Saves.offer(app)
+  has_outcome.wait_until(() => Saves.is_idle()) and not Saves.has_failed()
+}
+
+// Saves the latest game that's been offered, again and again, until it's canceled.
+pub fn keep_saving(edit folder: SaveFolder) {
+  while has_offer.wait_for_item(() => Saves.begin()) is :ok(app) {
+    var has_failed = false
+    folder.save(app) catch _ { has_failed = true }
+    Saves.finish(has_failed)
+    _ = tasks.sleep(pause_between_saves)
+  }
+}
