@@ -4,16 +4,8 @@
 import exec
 import net
 import random
-import tasks
 import extra/tui
-
-// Plays the program's output on `screen`, which is a terminal emulator, until that shows `text`.
-fn wait_for(terminal: net.Conn, edit screen: tui.Pane, text: Str) {
-  while not screen.frame(0).text().contains(text) {
-    output = tasks.limit_waits(10s, () => terminal.next()) catch _ { none }
-    _ = screen.push(output else panic("it didn't show {text}, but {screen.frame(0).text()}"))
-  }
-}
+import ./terminals { wait_for }
 
 const puzzle_count = 20
 
@@ -40,16 +32,7 @@ fn expect_quick_hint(terminal: net.Conn, edit screen: tui.Pane) {
 }
 
 fn main() {
-  program = Env.get("PROGRAM") else panic("PROGRAM isn't set")
-  options = exec.Start {
-    input: :terminal,
-    output: :terminal,
-    rows: 24,
-    columns: 80,
-    input_permit: exec.any_input(),
-  }
-
-  :started(child) = exec.start("{program} --save game", options) else panic("it didn't start")
+  child = terminals.start()
   terminal = Exec.stream(child, :input) else panic("it has no terminal")
   var screen = tui.Pane.new(80, 24, 0)
   wait_for(terminal, edit screen, "From Brick to Boot")
@@ -64,9 +47,5 @@ fn main() {
     wait_for(terminal, edit screen, "{number + 1}. From")
   }
 
-  terminal.add("qq".bytes)
-
-  // Read to the end, since it can't end while the terminal's buffer is full.
-  while tasks.limit_waits(10s, () => terminal.next()) is not none {}
-  if not exec.wait_for_end(child) is :exited(0) { panic("it didn't end cleanly") }
+  terminals.quit(child, terminal)
 }

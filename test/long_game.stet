@@ -1,0 +1,57 @@
+// Times the built program on a game of 500 finished puzzles, and then kills it and resumes.
+import exec
+import net
+import tasks
+import extra/tui
+import /src/app { App }
+import /src/save_folder { SaveFolder }
+import ./terminals { wait_for }
+
+fn save_long_game() {
+  var app = App.new(seed: 5)
+  for _ in 0..500 {
+    if app.game.puzzle.route() is some(route) {
+      for square in reverse route.steps { app.game.move(square) }
+    } else {
+      app.call_out()
+    }
+
+    app.turn(1)
+  }
+
+  var folder = SaveFolder.open("kept")
+  folder.save(app)
+}
+
+fn expect_within(limit: Duration, terminal: net.Conn, edit screen: tui.Pane, keys: Str, text: Str) {
+  typed = Clock.monotonic()
+  terminal.add(keys.bytes)
+  wait_for(terminal, edit screen, text)
+  taken = Clock.monotonic() - typed
+  if taken > limit { panic("it took {taken} to show {text}") }
+}
+
+fn play_and_kill() {
+  child = terminals.start()
+  terminal = Exec.stream(child, :input) else panic("it has no terminal")
+  var screen = tui.Pane.new(80, 24, 0)
+  expect_within(1s, terminal, edit screen, "", "1,500 stars in all")
+  expect_within(1s, terminal, edit screen, "l", "502 From Lump")
+  expect_within(1s, terminal, edit screen, "l", "Hand: empty")
+  expect_within(100ms, terminal, edit screen, "\t ", "Hand: full")
+  expect_within(100ms, terminal, edit screen, "\t ", "Moves: 1")
+
+  _ = tasks.sleep(1s)
+  _ = exec.stop(child, :kill, 5s)
+}
+
+fn main() {
+  save_long_game()
+  play_and_kill()
+
+  child = terminals.start()
+  terminal = Exec.stream(child, :input) else panic("it has no terminal")
+  var screen = tui.Pane.new(80, 24, 0)
+  wait_for(terminal, edit screen, "Moves: 1")
+  terminals.quit(child, terminal)
+}
