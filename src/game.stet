@@ -5,7 +5,7 @@ import ./figure { Square }
 import ./invariance
 import ./puzzle { Puzzle }
 import ./refusals
-import ./routes { Route, leads }
+import ./routes { Route, leads, net_steps, with_step }
 import ./shortcuts
 
 part progress
@@ -24,6 +24,7 @@ type Attempt { trail: Route, history: List<Square>, plan: Route? }
 spec fn Attempt.suits(self, puzzle: Puzzle) -> Bool {
   @trail.goal == puzzle.start
     and leads(@trail.here, @history, puzzle.start)
+    and @trail.steps == net_steps(@history)
     and @trail.here.amount() == puzzle.start.amount()
     and (@plan is not none) == (puzzle.answer is :solvable(_))
     and if @plan is some(route) { route.here == @trail.here and route.goal == puzzle.target }
@@ -49,12 +50,19 @@ pub type Game {
   claim @trail.goal == @puzzle.start and leads(@trail.here, @history, @puzzle.start)
   claim @trail.here.amount() == @puzzle.start.amount()
 
+  // The count of moves follows from the history, so it needn't be saved.
+  claim @trail.steps == net_steps(@history)
+
+  // The best stars take in this attempt's.
+  claim stars_for(@puzzle, @trail, @called_out, @was_helped) <= @best_stars <= max_stars
+
   // Whatever the player has done, a pair that was solvable still is.
   claim (@plan is not none) == (@puzzle.answer is :solvable(_))
   claim if @plan is some(route) { route.here == @trail.here and route.goal == @puzzle.target }
 
   // All of that is still so after a restart is taken back.
   claim every attempt in @earlier { attempt.suits(@puzzle) }
+  claim every attempt in @earlier { attempt.trail.here != @puzzle.target }
 
   // A pair is only called out for its puzzle's own difference.
   claim if @called_out is some(feature) { @puzzle.answer == :impossible(feature) }
@@ -103,11 +111,13 @@ pub fn Game.is_matched(self) -> Bool { @trail.here == @puzzle.target }
 
 pub fn Game.is_over(self) -> Bool { @is_matched() or @called_out is not none }
 
+pub fn Game.stars(self) -> Int { stars_for(@puzzle, @trail, @called_out, @was_helped) }
+
 // One star is for finishing, one for needing no help, and one for taking no more moves than par.
-pub fn Game.stars(self) -> Int {
-  if not @is_over() { return 0 }
-  is_over_par = @puzzle.par() is some(par) and @trail.move_count() > par
-  max_stars - Int(@was_helped) - Int(is_over_par)
+fn stars_for(puzzle: Puzzle, trail: Route, called_out: Feature?, was_helped: Bool) -> Int {
+  if trail.here != puzzle.target and called_out is none { return 0 }
+  is_over_par = puzzle.par() is some(par) and trail.move_count() > par
+  max_stars - Int(was_helped) - Int(is_over_par)
 }
 
 // Lifts or places at this square, or fails with the reason why not.
@@ -147,11 +157,12 @@ pub fn Game.undo(edit self) -> Undone? {
 fn Game.step(edit self, square: Square, take history: List<Square>) {
   proved require @trail.here.can_move(square)
   proved require leads(@trail.here.moved(square), history, @puzzle.start)
+  proved require net_steps(history) == with_step(@trail.steps, square)
 
   @history = history
   @trail.step(square)
   if edit @plan is some(route) { route.step(square) }
-  @best_stars = max(@best_stars, @stars())
+  @best_stars = max(@best_stars, stars_for(@puzzle, @trail, @called_out, @was_helped))
 }
 
 // Returns whether this made a step for undo to take back.
@@ -184,7 +195,7 @@ pub fn Game.call_out(edit self) {
     :impossible(feature) => @called_out = feature
   }
 
-  @best_stars = max(@best_stars, @stars())
+  @best_stars = max(@best_stars, stars_for(@puzzle, @trail, @called_out, @was_helped))
 }
 
 pub fn Game.hint(edit self) -> Hint {

@@ -36,11 +36,32 @@ fn SavedAttempt.restored(self, puzzle: Puzzle) -> Attempt? {
   if plan.here == trail.here { Attempt { trail, history: @history, plan } } else { none }
 }
 
+fn restored_restarts(saved: [SavedAttempt], puzzle: Puzzle) -> List<Attempt>? {
+  claim if result is some(attempts) {
+    attempts.size == saved.size
+      and every index, attempt in attempts { saved[index].restored(puzzle) == attempt }
+  } else {
+    any index in 0..saved.size {
+      not (saved[index].restored(puzzle) is some(attempt) and attempt.trail.here != puzzle.target)
+    }
+  }
+
+  var attempts = List<Attempt>()
+  for each in saved {
+    attempt = try each.restored(puzzle)
+
+    // A restart after a match can't be taken back.
+    if attempt.trail.here == puzzle.target { return none }
+    attempts.push(attempt)
+  }
+
+  attempts
+}
+
 // Returns none if this isn't progress that could be made on the puzzle.
 pub fn Progress.restored(self, take puzzle: Puzzle) -> Game? {
   Attempt { trail, history, plan } = try @latest.restored(puzzle)
-  var earlier = List<Attempt>()
-  for attempt in @earlier { earlier.push(try attempt.restored(puzzle)) }
+  earlier = try restored_restarts(@earlier, puzzle)
 
   var called_out: Feature? = none
   if @is_called_out {
@@ -49,6 +70,30 @@ pub fn Progress.restored(self, take puzzle: Puzzle) -> Game? {
   }
 
   (was_helped, best_stars) = (@was_helped, @best_stars)
-  game = Game { puzzle, trail, history, plan, earlier, called_out, was_helped, best_stars }
-  if game.stars() <= best_stars <= max_stars { game } else { none }
+  if not (stars_for(puzzle, trail, called_out, was_helped) <= best_stars <= max_stars) {
+    return none
+  }
+
+  Game { puzzle, trail, history, plan, earlier, called_out, was_helped, best_stars }
+}
+
+// Whatever the player has done, the game that's restored is the game that was saved.
+pub proof fn game_comes_back(game: Game) {
+  claim game.progress().restored(game.puzzle) == game
+
+  latest = Attempt { trail: game.trail, history: game.history, plan: game.plan }
+  attempt_comes_back(latest, game.puzzle)
+  prove every attempt in game.earlier {
+    SavedAttempt.of(attempt.history, attempt.plan).restored(game.puzzle) == attempt
+  } by {
+    attempt_comes_back(attempt, game.puzzle)
+  }
+}
+
+proof fn attempt_comes_back(attempt: Attempt, puzzle: Puzzle) {
+  require attempt.suits(puzzle)
+  claim SavedAttempt.of(attempt.history, attempt.plan).restored(puzzle) == attempt
+
+  routes.steps_can_be_walked(attempt.trail.here, attempt.history, puzzle.start)
+  if attempt.plan is some(plan) { routes.route_comes_back(plan) }
 }

@@ -26,6 +26,7 @@ test "a game comes back exactly, after any steps, hints, restarts and undos" (
 type Forgery =
   | illegal_step
   | illegal_step_before_restart
+  | match_before_restart
   | illegal_plan
   | plan_from_elsewhere
   | no_plan
@@ -42,6 +43,7 @@ test "progress that couldn't have been made is refused" {
     :illegal_step => progress.latest.history = split + progress.latest.history
     :illegal_step_before_restart =>
       progress.earlier = [SavedAttempt { ..slide().progress().latest, history: split }]
+    :match_before_restart => progress.earlier = [progress.latest]
     :illegal_plan => progress.latest.plan = [at(2), at(2)]
     :plan_from_elsewhere => progress.latest.plan = [at(3)]
     :no_plan => progress.latest.plan = none

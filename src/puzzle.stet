@@ -21,9 +21,16 @@ pub type Puzzle {
       feature.suits(@start.figure) and feature.count(@start.figure) != feature.count(@target.figure)
   }
   claim not @start.is_holding and not @target.is_holding
+  claim @start != @target
+
+  // The difference is the plainest one, so it needn't be saved.
+  claim if @answer is :impossible(feature) {
+    differences.find(@start.figure, @target.figure) == feature
+  }
 
   // Neither the amount of clay nor the pins and beads give the answer away.
   claim if @answer is :impossible(_) { @start.amount() == @target.amount() }
+  claim if @answer is :impossible(_) { @start.figure.landmarks() == @target.figure.landmarks() }
   claim @target.figure.has_landmarks_of(@start.figure)
 
 // No legal moves, however many, solve a pair that's called impossible.

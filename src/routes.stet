@@ -10,10 +10,68 @@ pub type Route {
   pub readonly steps: List<Square>,
 }
   claim leads(@here, @steps, @goal)
+  claim never_turns_back(@steps)
 
 pub spec fn leads(from: Clay, steps: [Square], to: Clay) -> Bool {
   next = steps.last() else return from == to
   from.can_move(next) and leads(from.moved(next), steps[..steps.size - 1], to)
+}
+
+pub spec fn never_turns_back(steps: [Square]) -> Bool {
+  every index in 1..steps.size { steps[index - 1] != steps[index] }
+}
+
+// What's left when each step that's taken straight back is left out.
+pub spec fn net_steps(steps: [Square]) -> [Square] {
+  claim never_turns_back(result)
+
+  last = steps.last() else return []
+  with_step(net_steps(steps[..steps.size - 1]), last)
+}
+
+pub spec fn with_step(steps: [Square], square: Square) -> [Square] {
+  if steps.last() == square { steps[..steps.size - 1] } else { steps + [square] }
+}
+
+proof fn no_step_is_left_out(steps: [Square]) {
+  require never_turns_back(steps)
+  claim net_steps(steps) == steps
+  decreases steps.size
+
+  if steps.size > 0 { no_step_is_left_out(steps[..steps.size - 1]) }
+}
+
+// The clay after these steps, first to last. It's none if any of them isn't legal.
+pub spec fn reached(from: Clay, steps: [Square]) -> Clay? {
+  last = steps.last() else return from
+  before = try reached(from, steps[..steps.size - 1])
+  if before.can_move(last) { before.moved(last) } else { none }
+}
+
+proof fn stuck_for_good(from: Clay, steps: [Square], count: Int) {
+  require 0 <= count <= steps.size, reached(from, steps[..count]) is none
+  claim reached(from, steps) is none
+  decreases steps.size
+
+  if count < steps.size { stuck_for_good(from, steps[..steps.size - 1], count) }
+}
+
+pub proof fn steps_can_be_walked(from: Clay, steps: [Square], to: Clay) {
+  require leads(from, steps, to)
+  claim reached(to, steps) == from
+  decreases steps.size
+
+  if steps.last() is some(next) {
+    steps_can_be_walked(from.moved(next), steps[..steps.size - 1], to)
+  }
+}
+
+// A route can be made again from just its goal and its steps.
+pub proof fn route_comes_back(route: Route) {
+  claim reached(route.goal, route.steps) == route.here and net_steps(route.steps) == route.steps
+
+  steps_can_be_walked(route.here, route.steps, route.goal)
+  no_step_is_left_out(route.steps)
 }
 
 // However many moves are made, the pins and beads stay where they are.
@@ -40,12 +98,21 @@ pub fn Route.walked(goal: Clay, steps: [Square]) -> Route? {
     route.goal == goal and leads(route.here, steps, goal) and route.here.amount() == goal.amount()
   }
 
+  claim reached(goal, steps) == if result is some(route) { route.here } else { none }
+  claim if result is some(route) { route.steps == net_steps(steps) }
+
   var route = Route.at(goal)
   for index, square in steps {
     invariant route.goal == goal and leads(route.here, steps[..index], goal)
     invariant route.here.amount() == goal.amount()
+    invariant reached(goal, steps[..index]) == route.here
+    invariant route.steps == net_steps(steps[..index])
 
-    if not route.here.can_move(square) { return none }
+    if not route.here.can_move(square) {
+      proof stuck_for_good(goal, steps, index + 1)
+      return none
+    }
+
     route.step(square)
   }
 
@@ -67,6 +134,7 @@ pub fn Route.step(edit self, square: Square) {
   require @here.can_move(square)
   claim @here == (old @here).moved(square) and @goal == old @goal
   claim @steps.size == (old @steps).size + if (old @steps).last() == square { -1 } else { 1 }
+  claim @steps == with_step(old @steps, square)
 
   if @steps.last() == square { _ = @steps.pop() } else { @steps.push(square) }
   @here = @here.moved(square)

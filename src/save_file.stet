@@ -99,3 +99,17 @@ pub fn decode(contents: [u8]) -> App? {
   if crc.crc32(0, body) != checksum { return none }
   (try bytes.try_decode<Save>(body)).restored()
 }
+
+// The kneaded puzzle that's restored is the one that was saved, with the same answer and par.
+pub proof fn puzzle_comes_back(puzzle: Puzzle) {
+  claim Pair.of(puzzle).restored() == puzzle
+
+  clay_comes_back(puzzle.start)
+  clay_comes_back(puzzle.target)
+  if puzzle.answer is :solvable(route) { routes.route_comes_back(route) }
+}
+
+proof fn clay_comes_back(clay: Clay) {
+  require not clay.is_holding
+  claim clay_of(cells_of(clay)) == clay
+}
