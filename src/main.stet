@@ -108,6 +108,10 @@ fn refuse(reason: LogLine) -> u8 {
 }
 
 fn play_saved_game(options: Options) -> u8 {
+  // A start that's refused leaves the game untouched.
+  claim before run_and_save(_, _) { SaveFolder.open returned _ and SaveFolder.load returned _ }
+  claim never uses files except [run_and_save, io.make_folders, io.lock, io.read]
+
   path = options.folder() else return refuse("can't find the folder ~/.doughnut without HOME")
   var folder = SaveFolder.open(path) catch e { return refuse(problem_text(e, path)) }
   saved = folder.load() catch e { return refuse(problem_text(e, path)) }
@@ -115,10 +119,18 @@ fn play_saved_game(options: Options) -> u8 {
   on_screen(screen => with ScreenIo = screen.io() { run_and_save(edit app, edit folder) })
 }
 
-pub fn main() -> u8 {
-  options = cli.read<Options>("doughnut") catch e { return cli.report(e) }
+fn play(options: Options) -> u8 {
+  // With --no-save, nothing is read or written.
+  claim never uses files except [play_saved_game]
+  claim if options.no_save { play_saved_game never called }
+
   if not options.no_save { return play_saved_game(options) }
 
   var app = options.applied_to(none)
   on_screen(screen => with ScreenIo = screen.io() { run_unsaved(edit app) })
+}
+
+pub fn main() -> u8 {
+  options = cli.read<Options>("doughnut") catch e { return cli.report(e) }
+  play(options)
 }

@@ -33,6 +33,8 @@ pub fn SaveFolder.load(self) -> App? { save_file.decode(try @saved) else fail Pr
 
 // The file is replaced in one step, so a crash or a failure leaves the old game or the new.
 pub fn SaveFolder.save(edit self, app: App) {
+  claim never uses files except [files.read, io.lock, io.save]
+
   @keep_locked()
   contents = save_file.encode(app)
   if contents == @saved and contents == read_game(@path) { return }
