@@ -222,3 +222,31 @@ test "q on a slow disk waits for the latest change, and not just the save under 
     quit(again)
   })
 }
+
+test "SIGTERM and Ctrl-Z save a change that was still waiting its turn" with scenarios {
+  on_machine(() => {
+    game = begin()
+    for _ in 0..2 {
+      game.type_text(play(1))
+      wait(10ms)
+    }
+
+    if each(true, false) { game.signal(:term) } else { game.type_text("\x1a") }
+    wait(1s)
+    game.signal(:kill)
+    expect game.wait_for_exit(1s) is not none
+
+    again = begin()
+    expect screen_of(again).contains("Hand: empty    Moves: 1")
+    quit(again)
+  })
+}
+
+test "of copies that start together, just one gets the folder" with scenarios {
+  on_machine(() => {
+    copies = List.filled_by(3, _ => start_command("", has_terminal: true))
+    wait(1s)
+    expect copies.count(game => game.exit_code() == 1) == 2
+    for game in copies.filter(game => game.exit_code() is none) { quit(game) }
+  })
+}
