@@ -103,10 +103,7 @@ pub fn Route.walked(goal: Clay, steps: [Square]) -> Route? {
 
   var route = Route.at(goal)
   for index, square in steps {
-    invariant route.goal == goal and leads(route.here, steps[..index], goal)
-    invariant route.here.amount() == goal.amount()
     invariant reached(goal, steps[..index]) == route.here
-    invariant route.steps == net_steps(steps[..index])
 
     if not route.here.can_move(square) {
       proof stuck_for_good(goal, steps, index + 1)

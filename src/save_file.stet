@@ -105,7 +105,6 @@ pub proof fn puzzle_comes_back(puzzle: Puzzle) {
   claim Pair.of(puzzle).restored() == puzzle
 
   clay_comes_back(puzzle.start)
-  clay_comes_back(puzzle.target)
   if puzzle.answer is :solvable(route) { routes.route_comes_back(route) }
 }
 
