@@ -1,5 +1,4 @@
 // The bytes of a saved game, which are a checksum and then a Save.
-import arrays
 import bytes { Bytes }
 import crc
 import ./app { App, PuzzleId, PuzzleNumber }
@@ -14,10 +13,16 @@ import ./routes { Route }
 type Cells = [CellIndex; square_count]
 type CellIndex = u8 where it < 4
 
-fn cells_of(clay: Clay) -> Cells { arrays.map(clay.figure.cells, cell => CellIndex(Int(cell))) }
+fn cells_of(clay: Clay) -> Cells {
+  var indexes: Cells = [0; square_count]
+  for at, cell in clay.figure.cells { indexes[at] = CellIndex(Int(cell)) }
+  indexes
+}
 
-fn clay_of(cells: Cells) -> Clay? {
-  Clay.of(Figure { cells: arrays.map(cells, index => Cell.all[index]) })
+fn clay_of(indexes: Cells) -> Clay? {
+  var cells = [Cell.air; square_count]
+  for at, index in indexes { cells[at] = Cell.all[index] }
+  Clay.of(Figure { cells })
 }
 
 // A kneaded puzzle is saved whole, since kneading hundreds again would take seconds.
