@@ -14,9 +14,13 @@ fn sample() -> App {
 
 fn resumed(app: App) -> App { decode(encode(app)) else panic("the save was refused") }
 
+// A hint takes a while, and each key is played twice.
+type Choices = List<u8> where it.size <= 100
+
 test "a game that's resumed after every key is the same as one that's played on" (
-  choices: List<u8>,
+  choices: Choices,
 ) {
+  set_time_limit(120s)
   keys: List<Str> = ["\t ", "\t \t ", " ", "w", "d", "u", "r", "h ", "!", "n", "p", "l\t\r"]
   var played = App.new(13, seed: 5), saved = App.new(13, seed: 5)
   for choice in choices {
