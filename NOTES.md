@@ -1,7 +1,10 @@
 # Notes
 
 ## Open questions about the spec
-None.
+- What should f do with 3 or less left to fill, if no order of those moves is legal? That happens when
+  a detour is needed, and on an impossible pair. Rules 2, 5 and 10 outrank finishing, so f says "f can't
+  finish from here by moving each square just once." and changes nothing else. The words are the same
+  either way, so they don't give away whether the pair is possible.
 
 ## Rules that must always hold
 1. The amount of clay never changes, counting the square in my hand.
@@ -19,6 +22,8 @@ None.
 11. Quitting and resuming changes nothing: later moves, undos, hints and stars are as if I'd played on.
 12. No crash, failed save or second copy damages the game that was last saved.
 13. Whatever a save contains, any puzzle that opens keeps every rule about clay and impossible pairs.
+14. A puzzle that f finishes has the moves and stars that the same moves by hand would have given me.
+15. f never counts as help, and forgives none.
 
 ## Other rules
 - Everything beyond the board's edge is air, so clay can't trap a hole against the edge.
@@ -28,6 +33,10 @@ None.
 - A restart of an unfinished puzzle is one more step for undo, in order among those presses. Taking it
   back leaves the cursor alone. If the clay is as it began and no moves are counted, r changes
   nothing, not even the message. Once a puzzle is over, r begins afresh with nothing to undo.
+- With 3 or less left to fill, f moves the square in my hand and the spare ones to the wanted places,
+  each once, in the legal order that gives the lowest count. It leaves the cursor alone. With more left,
+  it says "f only finishes the last three squares." and changes nothing else.
+- In a finished puzzle, in the list and on the help page, f is ignored.
 - Par is the length of the route that the puzzle came with, which may not be the shortest. It's shown
   only after a match, since it would give away that the pair is possible.
 - A hint or a wrong call costs its star until I've matched that puzzle and r begins it afresh.
