@@ -2,6 +2,7 @@
 import ./clay { Clay }
 import ./differences { Feature }
 import ./figure { Square }
+import ./finishing
 import ./invariance
 import ./puzzle { Puzzle }
 import ./refusals
@@ -11,11 +12,16 @@ import ./shortcuts
 part progress
 
 pub const max_stars = 3
+const max_left_to_finish = 3
 
 pub type Hint = move(Square) | compare(Feature)
 
 // What undo can take back: a lift or a placement, or a restart.
 pub type Undone = step(Square) | restart
+
+// Why the last squares weren't moved for the player. An impossible pair has no reason of its own,
+// since that would give its answer away.
+pub type FinishRefusal = too_many_left | no_straight_way
 
 // A game's trail, history and plan, as they were just before a restart.
 type Attempt { trail: Route, history: List<Square>, plan: Route? }
@@ -111,6 +117,8 @@ pub fn Game.is_matched(self) -> Bool { @trail.here == @puzzle.target }
 
 pub fn Game.is_over(self) -> Bool { @is_matched() or @called_out is not none }
 
+pub fn Game.left_to_fill(self) -> Int { @clay().figure.squares_short_of(@puzzle.target.figure) }
+
 pub fn Game.stars(self) -> Int { stars_for(@puzzle, @trail, @called_out, @was_helped) }
 
 // One star is for finishing, one for needing no help, and one for taking no more moves than par.
@@ -131,6 +139,13 @@ pub fn Game.move(edit self, square: Square) {
 
   if not @trail.here.can_move(square) { fail refusals.explain(@trail.here, square) }
   @step(square, history: @history + [square])
+}
+
+// Moves the last few squares as the player would, or fails with the reason why not.
+pub fn Game.finish(edit self) {
+  if @left_to_fill() > max_left_to_finish { fail FinishRefusal.too_many_left }
+  steps = finishing.best_way(@trail, @puzzle.target) else fail FinishRefusal.no_straight_way
+  for square in reverse steps { @step(square, history: @history + [square]) }
 }
 
 pub fn Game.can_undo(self) -> Bool { not @history.is_empty() or not @earlier.is_empty() }

@@ -160,10 +160,10 @@ fn legend() {
 }
 
 fn status(game: Game) {
-  clay = game.clay()
-  wanted = clay.figure.squares_short_of(game.puzzle.target.figure)
-  hand = if clay.is_holding { "full " } else { "empty" }
-  ui.label("Hand: {hand}    Moves: {game.trail.move_count()}    Left to fill: {wanted}")
+  hand = if game.clay().is_holding { "full " } else { "empty" }
+  ui.label(
+    "Hand: {hand}    Moves: {game.trail.move_count()}    Left to fill: {game.left_to_fill()}"
+  )
 }
 
 fn message(app: App) {
