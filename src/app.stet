@@ -1,7 +1,7 @@
 // The state of the interface, and what the player can do to it. This module knows nothing about
 // the screen.
 import ./figure { Square, height, width }
-import ./game { Game, Hint }
+import ./game { FinishRefusal, Game, Hint }
 import ./kneading
 import ./levels
 import ./listing { Listing, Row }
@@ -10,6 +10,7 @@ import ./refusals { Refusal }
 // What the last key has to say for itself.
 pub type Notice =
   | refused(Refusal)
+  | not_finished(FinishRefusal)
   | nothing_to_undo
   | started_over
   | needs_detour
@@ -126,6 +127,11 @@ pub fn App.lift_or_place(edit self) {
 
   @notice = none
   @game.move(@cursor) catch refusal { @notice = :refused(refusal) }
+}
+
+pub fn App.finish(edit self) {
+  @notice = none
+  @game.finish() catch refusal { @notice = :not_finished(refusal) }
 }
 
 pub fn App.undo(edit self) {

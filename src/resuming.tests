@@ -76,6 +76,26 @@ test "neither Ctrl-C nor q forgives help" with scenarios {
   })
 }
 
+test "a puzzle that f finished is still matched after quitting" with scenarios {
+  on_machine(() => {
+    first = begin("--puzzle 2")
+    _ = press(first, play(18))
+    for keys in ["lf", "\x1b", "?f", "\x1b"] { _ = press(first, keys) }
+    expect screen_of(first).contains("Moves: 9    Left to fill: 1")
+    ending = press(first, "f")
+    expect ending.contains("It matches! ★★★") and ending.contains("You took 10 moves.")
+    expect press(first, "f") == ending
+    quit(first)
+
+    second = begin()
+    expect screen_of(second) == ending
+    expect press(second, "l")
+      .lines()
+      .any(line => line.contains("> 2 ") and line.contains("matched"))
+    quit(second)
+  })
+}
+
 test "a signal saves the seed, the puzzle, the clay and the cursor" with scenarios {
   on_machine(() => {
     first = begin("--puzzle 14")

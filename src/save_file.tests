@@ -21,7 +21,7 @@ test "a game that's resumed after every key is the same as one that's played on"
   choices: Choices,
 ) {
   set_time_limit(120s)
-  keys: List<Str> = ["\t ", "\t \t ", " ", "w", "d", "u", "r", "h ", "!", "n", "p", "l\t\r"]
+  keys: List<Str> = ["\t ", "\t \t ", " ", "w", "d", "u", "r", "h ", "f", "!", "n", "p", "l\t\r"]
   var played = App.new(13, seed: 5), saved = App.new(13, seed: 5)
   for choice in choices {
     if choice >= 240 {

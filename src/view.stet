@@ -69,6 +69,7 @@ fn handle_keys(edit app: App) {
   if ui.is_pressed(:right) or is_typed('d') { app.move_cursor(1, 0) }
   if ui.is_pressed(:tab) { app.jump() }
   if ui.is_pressed(:enter) or is_typed(' ') { app.lift_or_place() }
+  if is_typed('f') { app.finish() }
   if ui.is_pressed(:backspace) or is_typed('u') { app.undo() }
   if is_typed('h') { app.hint() }
   if is_typed('!') { app.call_out() }
@@ -190,6 +191,8 @@ fn score_text(game: Game) -> Text {
 fn notice_text(notice: Notice) -> Text {
   match notice {
     :refused(refusal) => refusal.message
+    :not_finished(:too_many_left) => "f only finishes the last three squares."
+    :not_finished(:no_straight_way) => "f can't finish from here by moving each square just once."
     :nothing_to_undo => "There's nothing to undo."
     :started_over => "Started over. Press u to take that back."
     :needs_detour => "No safe square gets you closer just now. Try a detour, or undo."

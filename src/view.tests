@@ -192,6 +192,86 @@ test "hints find a short way on from where the player got stuck" {
   expect app.game.is_matched()
 }
 
+const too_many_left = "f only finishes the last three squares."
+const no_straight_way = "f can't finish from here by moving each square just once."
+
+fn expect_match(screen: Str, stars: Str, score: Str) {
+  expect screen.contains("It matches! {stars}") and screen.contains(score)
+}
+
+fn App.expect_f_only_says(edit self, message: Str) {
+  before = copy self
+  expect @typed("f").contains(message) and App { ..self, notice: before.notice } == before
+}
+
+test "f finishes the last squares, with an empty hand or a full one" {
+  (steps, status) = each(
+    (4, "Hand: empty    Moves: 2    Left to fill: 2"),
+    (5, "Hand: full     Moves: 2    Left to fill: 2"),
+    (7, "Hand: full     Moves: 3    Left to fill: 1"),
+  )
+  var app = App.new()
+  expect app.typed(play(steps)).contains(status)
+  cursor = app.cursor
+  expect_match(app.typed("f"), "★★★", "You took 4 moves. Par is 4.")
+  expect app.cursor == cursor
+}
+
+test "f finishes three squares, but not four" {
+  var app = App.new(35, seed: 5)
+  expect app.typed(play(12)).contains("Moves: 6    Left to fill: 4")
+  app.expect_f_only_says(too_many_left)
+  expect app.typed(play(2)).contains("Left to fill: 3")
+  expect_match(app.typed("f"), "★★★", "You took 10 moves. Par is 10.")
+}
+
+test "f that comes too early leaves nothing to undo, and costs no star" {
+  var app = App.new()
+  app.expect_f_only_says(too_many_left)
+  expect app.typed("u").contains("There's nothing to undo.")
+  expect app.typed(play(8)).contains("It matches! ★★★")
+}
+
+test "f puts a square that was just lifted straight back, which isn't a move" {
+  var app = App.new()
+  screen = app.typed(play(4) + down.repeat(4) + " ")
+  expect screen.contains("Hand: full     Moves: 2    Left to fill: 3")
+  expect_match(app.typed("f"), "★★★", "You took 4 moves. Par is 4.")
+}
+
+test "f takes back a wrong placement only if it's the latest" {
+  var app = App.new()
+  expect app.typed(play(5) + right + " ").contains("Hand: empty    Moves: 3    Left to fill: 2")
+  var played_on = copy app
+  expect_match(app.typed("f"), "★★★", "You took 4 moves. Par is 4.")
+
+  expect played_on.typed(right + " " + play(1)).contains("Moves: 4    Left to fill: 1")
+  expect_match(played_on.typed("f"), "★★☆", "You took 5 moves. Par is 4.")
+}
+
+test "f forgives no help, but r after its match does" {
+  var app = App.new()
+  expect_match(app.typed("!" + play(4) + "f"), "★★☆", "You took 4 moves and some help. Par is 4.")
+  expect_match(app.typed("r" + play(4) + "f"), "★★★", "You took 4 moves. Par is 4.")
+}
+
+test "f does nothing in the list, on the help page or in a finished puzzle" {
+  keys = each(play(4) + "l", play(4) + "?", play(4) + "f", "nnn!") + each("", "q")
+  var app = App.new()
+  _ = app.typed(keys)
+  before = copy app
+  expect app.typed("f") == screen_after(keys) and app == before
+}
+
+test "f says the same whether a pair needs a detour or is impossible, and moves nothing" {
+  (number, steps, unfilled, is_possible) =
+    each((7, 30, 3, true), (14, 24, 1, true), (22, 14, 3, false))
+  var app = App.new(number, seed: 5)
+  expect app.typed(play(steps)).contains("Left to fill: {unfilled}")
+  expect (app.game.puzzle.par() is not none) == is_possible
+  app.expect_f_only_says(no_straight_way)
+}
+
 test "calling out a pair that can be solved is a mistake, and the game goes on" {
   expect screen_after("!").contains("No, this one can be done.")
   expect screen_after("! ").contains("Hand: full")
@@ -310,7 +390,7 @@ test "kneaded puzzles follow the drawn ones, up to the largest number" {
 
 test "any keys, on a terminal of any size, leave a screen" (choices: List<u8>, size: (u8, u8)) {
   set_time_limit(120s)  // A long run of n kneads a puzzle for each.
-  keys = "wasd\t\t  \ruhhh!rnp?lx"
+  keys = "wasd\t\t  \ruhhh!rnp?lfx"
   var app = App.new(levels.all.size - 1)
   for choice in choices {
     expect not app.typed(keys[choice % keys.size..][..1]).contains("…")
@@ -365,7 +445,8 @@ test "a terminal that's too small shows as much of the question as fits" {
 
 test "any other key that does something withdraws the question, and does its usual job" {
   (before, keys) = each(
-    ("n\t \t ", "w a s d \t \r u \x7f r h ! n p ? l"),
+    ("n\t \t ", "w a s d \t \r u \x7f r h ! n p ? l f"),
+    ("\t \t ", "f"),
     ("nnn!", "r n p ? l"),
     (" l", "w s \x1b[5~ \x1b[6~ \t \r \x1b[27u l ?"),
     (" ?", "? \r \x1b[27u"),
