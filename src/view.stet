@@ -242,14 +242,15 @@ fn key_rows(game: Game) {
     ("Arrows", "move"),
     ("Tab", "jump"),
     ("Space", verb),
+    ("f", "finish"),
     ("u", "undo"),
     ("r", "restart"),
-    ("l", "list"),
   ])
   key_row([
     ("!", "it's impossible"),
     ("h", "hint"),
     ("n/p", "next/previous"),
+    ("l", "list"),
     ("?", "help"),
     ("q", "quit"),
   ])
@@ -258,8 +259,9 @@ fn key_rows(game: Game) {
 fn key_row(keys: [(Str, Str)]) {
   var runs = List<Run>()
   for (key, action) in keys {
+    if not runs.is_empty() { runs.push(Run { text: "   ", style: dim }) }
     runs.push(Run { text: key, style: bold })
-    runs.push(Run { text: " {action}   ", style: dim })
+    runs.push(Run { text: " {action}", style: dim })
   }
 
   ui.styled_text(runs, wraps: false)
@@ -271,21 +273,21 @@ const help_text = """
   clay touching only at a corner. Pins and beads stay where they are.
   Some pairs are impossible, because they differ in their pieces, in their
   holes, or in what lies inside what. Call those out instead.
+  A puzzle is worth three stars. You lose one for more moves than par, and
+  one for a hint or a wrong call, until you match it and start over. On an
+  impossible pair, a hint costs its star for good.
 
   Arrows, w a s d   Move the cursor. It's [] on a safe square, or else ][.
                     On a pin or a bead, it's red and underlined.
   Tab               Jump to a safe square that differs from the target.
   Space, Enter      Lift or place a square.
+  f                 Finish the last three squares. That isn't help.
   u, Backspace      Undo a lift, a placement or a restart.
   r                 Start over. Once a puzzle is won, u can't undo that.
   !                 Call the pair impossible.
   h                 Get a hint. It looks for a short way on from here.
   n, p              Go to the next or the previous puzzle.
   l                 List the puzzles, and choose one.
-
-  A puzzle is worth three stars. You lose one for more moves than par, and
-  one for a hint or a wrong call, until you match it and start over. On an
-  impossible pair, a hint costs its star for good.
   """
 
 fn help(app: App) {

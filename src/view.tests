@@ -129,6 +129,14 @@ test "the row of keys says what Space does now" {
   expect screen_after("").contains("Space lift") and screen_after(" ").contains("Space place")
 }
 
+test "the rows of keys and the help page name f, and still fit" {
+  expect screen_after(" ").lines().last_items(2) == [
+    "Arrows move   Tab jump   Space place   f finish   u undo   r restart",
+    "! it's impossible   h hint   n/p next/previous   l list   ? help   q quit",
+  ]
+  expect screen_after("?").contains("\nf                 Finish the last three squares.")
+}
+
 test "Tab goes round the safe squares that differ from the target, in reading order" {
   var app = App.new(), columns = List<Int>()
   for _ in 0..5 {
