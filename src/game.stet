@@ -2,7 +2,7 @@
 import ./clay { Clay }
 import ./differences { Feature }
 import ./figure { Square }
-import ./finishing
+import ./finishing { is_straight, with_steps }
 import ./invariance
 import ./puzzle { Puzzle }
 import ./refusals
@@ -143,9 +143,41 @@ pub fn Game.move(edit self, square: Square) {
 
 // Moves the last few squares as the player would, or fails with the reason why not.
 pub fn Game.finish(edit self) {
+  claim if fails { identical(self, old self) } else { @is_matched() }
+  claim @was_helped == old @was_helped
+  claim if (old self).left_to_fill() > 3 { fails }
+
+  // Its steps go in the history, and count as they would have by hand.
+  claim if succeeds {
+    any steps: List<Square> {
+      is_straight((old self).clay(), steps, @puzzle.target)
+        and @history == old @history + steps.reversed()
+        and @trail.steps == with_steps(old @trail.steps, steps)
+    }
+  }
+
+  claim @best_stars == max(old @best_stars, @stars())
+
+  // With three or fewer left, it's never refused if there's a way, and no way takes fewer moves.
+  claim every steps: List<Square> {
+    if (old self).left_to_fill() <= 3 and is_straight((old self).clay(), steps, @puzzle.target) {
+      succeeds and @trail.move_count() <= with_steps(old @trail.steps, steps).size / 2
+    }
+  }
+
   if @left_to_fill() > max_left_to_finish { fail FinishRefusal.too_many_left }
   steps = finishing.best_way(@trail, @puzzle.target) else fail FinishRefusal.no_straight_way
-  for square in reverse steps { @step(square, history: @history + [square]) }
+  for index, square in reverse steps {
+    invariant is_straight(@clay(), steps[..index], @puzzle.target)
+    invariant @history == old @history + steps[index..].reversed()
+    invariant @best_stars == max(old @best_stars, @stars())
+    invariant if index > 0 and @called_out is none { @best_stars == old @best_stars }
+    invariant with_steps(@trail.steps, steps[..index]) == with_steps(old @trail.steps, steps)
+
+    proof finishing.straight_begins(@clay(), steps[..index + 1], @puzzle.target)
+    @step(square, history: @history + [square])
+    proof finishing.straight_begins(@clay(), steps[..index], @puzzle.target)
+  }
 }
 
 pub fn Game.can_undo(self) -> Bool { not @history.is_empty() or not @earlier.is_empty() }
