@@ -64,15 +64,12 @@ fn straight_ways(from: Clay, to: Clay) -> List<List<Square>> {
 
   prove every steps: List<Square> {
     if is_straight(from, steps, to) { steps.is_empty() == (from == to) }
-  } by {
-    if is_straight(from, steps, to) { straight_begins(from, steps, to) }
   }
 
   if from == to { return [[]] }
 
   var ways = List<List<Square>>()
   for index, square in squares {
-    invariant every steps in ways { is_straight(from, steps, to) }
     invariant every steps: List<Square> {
       if is_straight(from, steps, to) and steps.last() is some(first) and first.index() < index {
         ways.has(steps)

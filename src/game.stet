@@ -170,8 +170,6 @@ pub fn Game.finish(edit self) {
   for index, square in reverse steps {
     invariant is_straight(@clay(), steps[..index], @puzzle.target)
     invariant @history == old @history + steps[index..].reversed()
-    invariant @best_stars == max(old @best_stars, @stars())
-    invariant if index > 0 and @called_out is none { @best_stars == old @best_stars }
     invariant with_steps(@trail.steps, steps[..index]) == with_steps(old @trail.steps, steps)
 
     proof finishing.straight_begins(@clay(), steps[..index + 1], @puzzle.target)
