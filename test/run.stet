@@ -15,13 +15,25 @@ fn wandering(edit rng: random.Rng) -> List<u8> {
   List.filled_by(600, _ => keys[rng.below(keys.size)])
 }
 
-// The first hint after a wander has the most to search.
-fn expect_quick_hint(terminal: net.Conn, edit screen: tui.Pane) {
-  // Once the help page shows, the keys before it have all been handled.
+// Once the help page shows, the keys before it have all been handled.
+fn wait_for_keys(terminal: net.Conn, edit screen: tui.Pane) {
   terminal.add("?".bytes)
   wait_for(terminal, edit screen, "Esc back")
   terminal.add("?".bytes)
   wait_for(terminal, edit screen, "previous   ")  // The keys are drawn after the message.
+}
+
+// Nothing is drawn while keys are waiting, and 20 hints may take the 10 s that `wait_for` allows.
+fn follow_hints(terminal: net.Conn, edit screen: tui.Pane) {
+  for _ in 0..400 by 20 {
+    terminal.add("h ".repeat(20).bytes)
+    wait_for_keys(terminal, edit screen)
+  }
+}
+
+// The first hint after a wander has the most to search.
+fn expect_quick_hint(terminal: net.Conn, edit screen: tui.Pane) {
+  wait_for_keys(terminal, edit screen)
   if screen.frame(0).text().contains("It matches") { return }
 
   asked = Clock.monotonic()
@@ -41,7 +53,8 @@ fn main() {
   for number in 1..=puzzle_count {
     terminal.add(wandering(edit rng))
     expect_quick_hint(terminal, edit screen)
-    terminal.add(concat(["h ".repeat(400), "!"]))
+    follow_hints(terminal, edit screen)
+    terminal.add("!".bytes)
     wait_for(terminal, edit screen, "n next puzzle")
     terminal.add("n".bytes)
     wait_for(terminal, edit screen, "{number + 1}. From")
