@@ -1,11 +1,10 @@
 // Times the built program on a game of 500 finished puzzles, and then kills it and resumes.
 import exec
-import net
 import tasks
 import extra/tui
 import /src/app { App }
 import /src/save_folder { SaveFolder }
-import ./terminals { wait_for }
+import ./terminals { expect_within, wait_for }
 
 fn save_long_game() {
   var app = App.new(seed: 5)
@@ -21,14 +20,6 @@ fn save_long_game() {
 
   var folder = SaveFolder.open("kept")
   folder.save(app)
-}
-
-fn expect_within(limit: Duration, terminal: net.Conn, edit screen: tui.Pane, keys: Str, text: Str) {
-  typed = Clock.monotonic()
-  terminal.add(keys.bytes)
-  wait_for(terminal, edit screen, text)
-  taken = Clock.monotonic() - typed
-  if taken > limit { panic("it took {taken} to show {text}") }
 }
 
 fn play_and_kill() {

@@ -27,6 +27,20 @@ pub fn wait_for(terminal: net.Conn, edit screen: tui.Pane, text: Str) {
   }
 }
 
+pub fn expect_within(
+  limit: Duration,
+  terminal: net.Conn,
+  edit screen: tui.Pane,
+  keys: Str,
+  text: Str,
+) {
+  typed = Clock.monotonic()
+  terminal.add(keys.bytes)
+  wait_for(terminal, edit screen, text)
+  taken = Clock.monotonic() - typed
+  if taken > limit { panic("it took {taken} to show {text}") }
+}
+
 pub fn quit(child: exec.Child, terminal: net.Conn) {
   terminal.add("q".bytes)
 
