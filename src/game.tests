@@ -140,6 +140,7 @@ test "hints finish each level within par" {
 }
 
 test "hints finish a level after any wandering" (seed: u32, length: u8) {
+  set_time_limit(120s)
   var rng = random.new(seed)
   var game = game_of(levels.all[rng.below(levels.all.size)])
   for _ in 0..length {

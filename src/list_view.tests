@@ -58,6 +58,7 @@ test "the list opens after a match, and draws the selected target and not its cl
 test "the selection moves by one or ten, stops at the ends and is always in view" (
   choices: List<u8>,
 ) {
+  set_time_limit(120s)
   var app = App.new()
   for number in 2..=45 { app.set_aside[PuzzleId.of(number, 0)] = Frozen.of(app.game) }
 

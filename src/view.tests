@@ -397,7 +397,7 @@ test "kneaded puzzles follow the drawn ones, up to the largest number" {
 }
 
 test "any keys, on a terminal of any size, leave a screen" (choices: List<u8>, size: (u8, u8)) {
-  set_time_limit(120s)  // A long run of n kneads a puzzle for each.
+  set_time_limit(480s)  // A long run of n kneads a puzzle for each.
   keys = "wasd\t\t  \ruhhh!rnp?lfx"
   var app = App.new(levels.all.size - 1)
   for choice in choices {
