@@ -32,3 +32,43 @@ All of it was in the built program, on a terminal.
 Two smaller things lose nothing. Backspace is ignored where a terminal sends it as Ctrl-H, though u
 works. If `game` is a link out of its folder, the program won't start, and its refusal comes after a
 line about package.stet that's meant for a programmer. A link to the whole folder works.
+
+## 2027-01-08, at 8cb4331
+A second review, which looked where the first didn't. It found one small bug, which loses nothing.
+
+### The bug: a folder's name can't end in `/.`
+- **Input:** `--save kept`, play 2, q. Then `--save kept/.`.
+- **Right answer:** the game resumes, with 1 move and 3 left. That's the same folder, and README.md has
+  the program refuse only a folder that it can't use. `kept/`, `kept/./` and `.` all work.
+- **What it did:** it exits with 1, and says `can't read the folder kept/.: "(an invalid path, such as
+  one with a name that's empty, . or .., or contains a slash)"`. The game is untouched. `--save new/.`
+  makes the folder, and then refuses it in the same words.
+
+### What I tried
+The first two called the program's code from a scratch caller. The rest were in the built program.
+- 40,000 kneaded puzzles, from 200 seeds. None panicked, and a model of my own agreed with each answer.
+- Hints from where Tab gets stuck in 356 puzzles, most of seed 77. They finished each, and took at most
+  2 moves more than a restart at par.
+- 370 pairs called out, with every kind of difference that those seeds gave. The clay, the numbers and
+  the marks on pins and beads were right.
+- Ten settings of terminal, color and locale, odd key sequences, resizing up to 1000 by 500, and 1,500
+  random keys under tmux, where the screen's text always matched a fresh redraw.
+- Ctrl-Z with fg, bg, kill and a second copy. Keys typed ahead of q and Ctrl-C, and after them.
+- A write that fails partway, a folder that's moved away and back, and 40 spellings of folder and home.
+- 1,500 restarts in one puzzle, resumed and undone to the start. A key still showed in under 10 ms.
+- 700 saves with a changed byte and a good checksum. Each was refused, or played without a panic.
+  Control codes in a saved title don't reach the terminal.
+
+### For the owner to decide
+1. **Should a title hint at the answer?** "From Lump to" Snail, Fish or Brooch was impossible 62% of the
+   time, and the other titles 21%. The list shows the title before the puzzle is opened.
+2. **Should the pause before an impossible pair be hidden?** NOTES.md calls it rare. But 13% of them took
+   over 50 ms to make, and no possible pair took 1 ms. With `--seed 254 --puzzle 211`, n takes 0.3 s.
+3. **Should a failed save be tried again unprompted?** Move the folder away, play 2, and move it back.
+   Five seconds later it still says "Not saved", and a kill loses that move. A key or q would save it.
+4. **Should the list's Tab skip a star that can't be won?** After h and ! in puzzle 4, it has two stars
+   for good. Tab, which is labeled "next with a star to win", still stops there.
+
+Two smaller things lose no move that was shown. While the terminal takes no output, SIGTERM and SIGHUP
+hadn't ended the program after 9 s. And `--save x/../y`, where x is missing, is refused with the line
+about package.stet that the first review saw.
