@@ -57,3 +57,61 @@ test "a game that another copy has put in the folder's place is left alone" {
   expect first.save(App.new(1)) fails io.Error { reason: :changed, .. }
   expect saved_number() == 2
 }
+
+type Number = Int where 1 <= it <= 3
+type Stranger = backup | damaged | empty
+
+// What this copy does, and what others do meanwhile. A fault fails one call to the disk.
+type Event =
+  | save(Number)
+  | faulty_save(Number, calls_before_fault: u8)
+  | overwrite(Stranger)
+  | remove
+  | remake_folder
+
+fn Stranger.contents(self) -> List<u8> {
+  match self {
+    :backup => save_file.encode(App.new(4))
+    :damaged => copy "hello".bytes
+    :empty => []
+  }
+}
+
+type Events = List<Event> where it.size <= 30
+
+test "whatever happens, a save leaves someone else's file alone, and otherwise works" (
+  events: Events,
+) {
+  run_as_written()
+  var folder = SaveFolder.open("saved"), theirs: List<u8>? = none
+  for event in events + [:save(1)] {
+    match event {
+      :save(number) => if theirs is none {
+        folder.save(App.new(number))
+        expect read_game("saved") == save_file.encode(App.new(number))
+      } else {
+        expect folder.save(App.new(number)) fails io.Error { reason: :changed, .. }
+      }
+      :faulty_save(number, calls) => {
+        Fs.failing_calls = [Int(calls) % 40]
+        folder.save(App.new(number)) catch _ {}
+        Fs.failing_calls = []
+      }
+      :overwrite(stranger) => {
+        io.save("saved/game", stranger.contents())
+        theirs = stranger.contents()
+      }
+      :remove => {
+        io.remove("saved/game")
+        theirs = none
+      }
+      :remake_folder => {
+        io.remove_tree("saved")
+        io.make_folders("saved")
+        theirs = none
+      }
+    }
+
+    if theirs is not none { expect read_game("saved") == theirs }
+  }
+}
