@@ -24,6 +24,7 @@
 13. Whatever a save contains, any puzzle that opens keeps every rule about clay and impossible pairs.
 14. A puzzle that f finishes has the moves and stars that the same moves by hand would have given me.
 15. f never counts as help, and forgives none.
+16. A save never overwrites a file that it finds something else has changed.
 
 ## Other rules
 - Everything beyond the board's edge is air, so clay can't trap a hole against the edge.
@@ -57,6 +58,8 @@
 - With `--no-save`, or if q's save fails, q asks first, on any screen, if a puzzle of any series has a
   star or something to undo. A second q quits. Any other key that does something withdraws the
   question, and one that's ignored leaves it up.
+- The saved file counts as changed by its contents alone, so putting back what this copy last read or
+  wrote there lets it save again. A change or a removal is noticed at the next save, and not while I'm idle.
 - If the program ends with my game unsaved, one line says why. Its status is the usual one.
 - Passing messages, the help page and the list don't reopen when I resume.
 - The list has the drawn puzzles, each kneaded one of this series that I've opened, and the lowest that

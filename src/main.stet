@@ -76,8 +76,15 @@ fn run_and_save(edit app: App, edit folder: SaveFolder) -> ui.Ending {
     )
   }
 
-  as_cleanup(() => folder.save(app)) catch e { Log.line("doughnut: the game wasn't saved: {e}") }
+  as_cleanup(() => folder.save(app)) catch e {
+    Log.line("doughnut: the game wasn't saved: {save_failure_text(e)}")
+  }
+
   ending
+}
+
+fn save_failure_text(failure: io.Error) -> LogLine {
+  if failure.reason is :changed { "something else changed the saved game" } else { "{failure}" }
 }
 
 // Takes over the terminal until `run` ends, and returns the exit code.

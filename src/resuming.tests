@@ -1,7 +1,8 @@
 // These run several copies of the program, in turn or at once, on a simulated machine.
 import extra/tui
 import server/scenarios {
-  HostProcess, becomes_true, read_file_bytes, set_disk_fault, start_command, wait, write_file,
+  HostProcess, becomes_true, read_file_bytes, remove_file, set_disk_fault, start_command, wait,
+  write_file,
 }
 import ./main
 
@@ -321,5 +322,22 @@ test "a backup that's copied in during play outlasts a move, and each way of end
 
     expect game.wait_for_exit(1s) is not none and read_file_bytes(kept_game) == backup
     expect_change_reported(game)
+  })
+}
+
+test "a backup that's copied in while a slow save is being written is left alone" with scenarios {
+  on_machine(() => {
+    backup = make_backup()
+    game = begin("--save kept")
+    wait(1s)
+    if each(false, true) { remove_file(kept_game) }
+    set_disk_fault(:slow(300ms))
+    game.type_text(play(1))
+    wait(150ms)
+    write_file(kept_game, backup)
+    wait(2s)
+    expect read_file_bytes(kept_game) == backup and screen_of(game).contains("Not saved")
+    set_disk_fault(:ok)
+    quit(game, "q")
   })
 }

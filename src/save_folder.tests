@@ -59,7 +59,7 @@ test "a game that another copy has put in the folder's place is left alone" {
 }
 
 type Number = Int where 1 <= it <= 3
-type Stranger = backup | damaged | empty
+type Stranger = backup | same_size | damaged | empty
 
 // What this copy does, and what others do meanwhile. A fault fails one call to the disk.
 type Event =
@@ -72,6 +72,7 @@ type Event =
 fn Stranger.contents(self) -> List<u8> {
   match self {
     :backup => save_file.encode(App.new(4))
+    :same_size => save_file.encode(App.new(1, seed: 7))
     :damaged => copy "hello".bytes
     :empty => []
   }
@@ -115,3 +116,41 @@ test "whatever happens, a save leaves someone else's file alone, and otherwise w
     if theirs is not none { expect read_game("saved") == theirs }
   }
 }
+
+test "after two saves that fail at any points, the next works and outlasts a power cut" {
+  run_as_written()
+  var folder = SaveFolder.open("saved")
+  folder.save(App.new(1))
+  for number in [2, each(2, 3)] {
+    Fs.failing_changes = [each(0..10)]
+    folder.save(App.new(number)) catch _ {}
+  }
+
+  Fs.failing_changes = []
+  last = each(1, 2, 3)
+  folder.save(App.new(last))
+  _ = take folder
+  Disk.restart(0)
+  expect saved_number() == last
+}
+
+test "an earlier save of this very game is someone else's change, once it's copied back" {
+  run_as_written()
+  var folder = SaveFolder.open("saved")
+  Fs.failing_changes = [each(0..10)]
+  folder.save(App.new(1)) catch _ {}
+  Fs.failing_changes = []
+  for number in [1, 2] { folder.save(App.new(number)) }
+
+  io.save("saved/game", save_file.encode(App.new(1)))
+  expect folder.save(App.new(each(1, 2, 3))) fails io.Error { reason: :changed, .. }
+}
+
+test "a folder in the file's place is someone else's change" {
+  run_as_written()
+  var folder = SaveFolder.open("saved")
+  io.make_folders("saved/game")
+  expect folder.save(App.new(1)) fails io.Error { reason: :changed, .. }
+}
+
+expect Stranger.same_size.contents().size == save_file.encode(App.new(1)).size
