@@ -1,8 +1,9 @@
 // These run several copies of the program, in turn or at once, on a simulated machine.
+import io
 import extra/tui
 import server/scenarios {
-  HostProcess, becomes_true, read_file_bytes, remove_file, set_disk_fault, start_command, wait,
-  write_file,
+  HostProcess, becomes_true, main_host, read_file_bytes, remove_file, set_disk_fault, start_command,
+  wait, write_file,
 }
 import ./main
 
@@ -339,5 +340,50 @@ test "a backup that's copied in while a slow save is being written is left alone
     expect read_file_bytes(kept_game) == backup and screen_of(game).contains("Not saved")
     set_disk_fault(:ok)
     quit(game, "q")
+  })
+}
+
+fn move_folder(from: Path, to: Path) { main_host().run_function(() => io.rename(from, to)) }
+
+fn kill_and_resume(game: HostProcess) -> HostProcess {
+  game.signal(:kill)
+  expect game.wait_for_exit(1s) is not none
+  begin("--save kept")
+}
+
+fn expect_first_move_saved_unprompted(game: HostProcess) {
+  wait(2s)
+  expect not screen_of(game).contains("Not saved")
+
+  again = kill_and_resume(game)
+  expect screen_of(again).contains("Hand: empty    Moves: 1    Left to fill: 3")
+  quit(again)
+}
+
+test "a damaged file is left alone, and once it's removed the game is saved with no key"
+    with scenarios {
+  on_machine(() => {
+    game = begin("--save kept")
+    wait(1s)
+    write_file(kept_game, "hello")
+    expect press(game, play(2)).contains("Not saved")
+    wait(2s)
+    expect read_file_bytes(kept_game) == "hello".bytes
+
+    remove_file(kept_game)
+    expect_first_move_saved_unprompted(game)
+  })
+}
+
+test "once a folder that was moved away is back, the game is saved with no key" with scenarios {
+  on_machine(() => {
+    game = begin("--save kept")
+    wait(1s)
+    move_folder("kept", "away")
+    expect press(game, play(2)).contains("Not saved")
+    wait(3s)
+
+    move_folder("away", "kept")
+    expect_first_move_saved_unprompted(game)
   })
 }
