@@ -5,7 +5,10 @@ import server/scenarios {
   HostProcess, becomes_true, main_host, read_file_bytes, remove_file, set_disk_fault, start_command,
   wait, write_file,
 }
+import ./app { App }
 import ./main
+import ./save_file
+import ./screens { look }
 
 const home_game = "/home/me/.doughnut/game"
 
@@ -385,5 +388,72 @@ test "once a folder that was moved away is back, the game is saved with no key" 
 
     move_folder("away", "kept")
     expect_first_move_saved_unprompted(game)
+  })
+}
+
+type Trouble = full_disk | failing_disk | folder_away | file_changed
+
+fn Trouble.begin(self) {
+  match self {
+    :full_disk => set_disk_fault(:full, optional: true)
+    :failing_disk => set_disk_fault(:error, optional: true)
+    :folder_away => move_folder("kept", "away")
+    :file_changed => write_file(kept_game, "hello")
+  }
+}
+
+fn Trouble.mend(self) {
+  match self {
+    :full_disk | :failing_disk => set_disk_fault(:ok)
+    :folder_away => move_folder("away", "kept")
+    :file_changed => remove_file(kept_game)
+  }
+}
+
+table Action | keys: Str {
+  step       | "\t "
+  undo       | "u"
+  next       | "n"
+  list       | "l"
+  help       | "?"
+}
+
+type Actions = List<Action> where 1 <= it.size <= 4
+data Outage { trouble: Trouble, actions: Actions, lasts_ms: u16 }
+type Outages = List<Outage> where it.size <= 3
+
+fn changes_to_disk() -> Int { main_host().edit_disk(disk => disk.changes_tried) }
+
+fn without_warning(screen: Str) -> List<Text> {
+  screen.lines().map(line => copy line.replace("Not saved", "").trim_end())
+}
+
+test "two seconds after any outage the game is saved, and then the disk is left alone" (
+  outages: Outages,
+) with scenarios {
+  set_time_limit(120s)
+  on_machine(() => {
+    game = begin("--save kept --seed 5")
+    var model = App.new(seed: 5)
+    for outage in outages {
+      outage.trouble.begin()
+      for action in outage.actions {
+        _ = press(game, action.keys)
+        _ = look(edit model, action.keys)
+      }
+
+      wait(Duration.from_ms(outage.lasts_ms % 4000))
+      before = screen_of(game)
+      outage.trouble.mend()
+      wait(2s)
+      expect read_file_bytes(kept_game) == save_file.encode(model)
+      expect screen_of(game).lines().map(line => copy line.trim_end()) == without_warning(before)
+
+      changes = changes_to_disk()
+      wait(2s)
+      expect changes_to_disk() == changes
+    }
+
+    quit(game)
   })
 }
