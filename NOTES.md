@@ -25,6 +25,7 @@
 14. A puzzle that f finishes has the moves and stars that the same moves by hand would have given me.
 15. f never counts as help, and forgives none.
 16. A save never overwrites a file that it finds something else has changed.
+17. Once saving can work again, my game is saved within two seconds, with no key pressed.
 
 ## Other rules
 - Everything beyond the board's edge is air, so clay can't trap a hole against the edge.
@@ -57,7 +58,7 @@
   another `--seed` on a drawn puzzle.
 - With `--no-save`, or if q's save fails, q asks first, on any screen, if a puzzle of any series has a
   star or something to undo. A second q quits. Any other key that does something withdraws the
-  question, and one that's ignored leaves it up.
+  question, and one that's ignored leaves it up. So does a retried save that works.
 - The saved file counts as changed by its contents alone, so putting back what this copy last read or
   wrote there lets it save again. A change or a removal is noticed at the next save, and not while I'm idle.
 - If the program ends with my game unsaved, one line says why. Its status is the usual one.

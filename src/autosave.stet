@@ -7,19 +7,27 @@ import ./save_folder { SaveFolder }
 // Keys that come faster than this are saved together.
 const pause_between_saves = 100ms
 
+// A save that failed is tried again after this much longer, unless a key prompts one sooner.
+const pause_before_retry = 400ms
+
 const has_offer = tasks.Notify.new()
 const has_outcome = tasks.Notify.new()
 
 // This wakes when saving stops working, or works again.
 pub const has_news = tasks.Notify.new()
 
-pub shared port Saves = Tray { offer, begin, finish, is_idle, has_failed }
+pub shared port Saves = Tray { offer, offer_again, begin, finish, is_idle, has_failed }
 
 pub data Tray { waiting: App? = none, is_writing: Bool = false, did_last_fail: Bool = false }
 
 fn Tray.offer(edit self, take app: App) {
   @waiting = app
   has_offer.wake_all()
+}
+
+// A game whose save failed never takes a later one's place.
+fn Tray.offer_again(edit self, take app: App) {
+  if @waiting is none { @offer(app) }
 }
 
 fn Tray.begin(edit self) -> App? {
@@ -50,5 +58,9 @@ pub fn keep_saving(edit folder: SaveFolder) {
     folder.save(app) catch _ { has_failed = true }
     Saves.finish(has_failed)
     _ = tasks.sleep(pause_between_saves)
+    if has_failed {
+      _ = has_offer.wait_until(pause_before_retry, () => not Saves.is_idle())
+      Saves.offer_again(app)
+    }
   }
 }

@@ -457,3 +457,20 @@ test "two seconds after any outage the game is saved, and then the disk is left 
     quit(game)
   })
 }
+
+test "q's question stays up when a retry works, and the next q quits with the game saved"
+    with scenarios {
+  on_machine(() => {
+    game = begin("--save kept")
+    wait(1s)
+    move_folder("kept", "away")
+    before = press(game, play(2) + "q")
+    expect before.contains("Press q again") and before.contains("Not saved")
+
+    move_folder("away", "kept")
+    wait(1s)
+    expect screen_of(game).lines().map(line => copy line.trim_end()) == without_warning(before)
+    quit(game)
+    expect not game.terminal_output().contains("wasn't saved")
+  })
+}
