@@ -70,3 +70,11 @@ test "--save with --no-save is a usage error" {
   run_as_written()
   expect main() == 2 and not Fs.is_folder("folder")
 }
+
+test "--series with --puzzle, --seed or --no-save is a usage error" {
+  Env.arguments = each("--seed 5", "--puzzle 14", "--no-save").words().map(word => copy word)
+  Env.arguments.push("--series")
+  run_as_written()
+  expect main() == 2 and not Fs.is_folder("/home/me/.doughnut")
+  expect Log.lines.any(line => line.contains("--series can't be used with"))
+}

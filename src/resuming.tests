@@ -2,8 +2,8 @@
 import io
 import extra/tui
 import server/scenarios {
-  HostProcess, becomes_true, main_host, read_file_bytes, remove_file, set_disk_fault, start_command,
-  wait, write_file,
+  CommandResult, HostProcess, becomes_true, run_command, main_host, read_file_bytes, remove_file,
+  set_disk_fault, start_command, wait, write_file,
 }
 import ./app { App }
 import ./main
@@ -472,5 +472,46 @@ test "q's question stays up when a retry works, and the next q quits with the ga
     expect screen_of(game).lines().map(line => copy line.trim_end()) == without_warning(before)
     quit(game)
     expect not game.terminal_output().contains("wasn't saved")
+  })
+}
+
+fn expect_series(lines: Str) {
+  saved = read_file_bytes(kept_game)
+  expect run_command("--save kept --series") == CommandResult { stdout: lines }
+  expect read_file_bytes(kept_game) == saved
+}
+
+test "--series shows the seed that leads back to a series" with scenarios {
+  on_machine(() => {
+    expect_series("")
+    quit(begin("--save kept --seed 9"), play(8))
+    expect_series("seed 9: 0 opened, 0 stars, current\n")
+
+    quit(begin("--save kept --seed 5 --puzzle 35"), play(14) + "fn")
+    quit(begin("--save kept --puzzle 14 --seed 42"))
+    expect_series("seed 5: 2 opened, 3 stars\nseed 42: 1 opened, 0 stars, current\n")
+
+    game = begin("--save kept --seed 5 --puzzle 35")
+    expect screen_of(game).contains("It matches! ★★★")
+    quit(game)
+  })
+}
+
+test "--series refuses a folder or a game just as a start does" with scenarios {
+  on_machine(() => {
+    running = begin("--save busy")
+    write_file(kept_game, "hello")
+    write_file("plain", "a file")
+    for (folder, reason) in [
+      ("busy", "another copy is using"),
+      ("kept", "is damaged"),
+      ("plain/below", "can't make"),
+    ] {
+      refusal = run_command("--save {folder} --series")
+      expect refusal.exit_code == 1 and refusal.stdout == "" and refusal.stderr.contains(reason)
+      expect refusal == run_command("--save {folder}")
+    }
+
+    quit(running)
   })
 }
