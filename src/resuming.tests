@@ -515,3 +515,38 @@ test "--series refuses a folder or a game just as a start does" with scenarios {
     quit(running)
   })
 }
+
+// The seeds are in another order as text. In seed 5, puzzles 4 and 19 are impossible.
+const seeds: List<u64> = [5, 9, 10, u64.max_value()]
+const numbers: List<Int> = [4, 13, 14, 19]
+const visit_keys: List<Text> = ["", "!", "h!", "!r"]
+
+type Pick = Int where 0 <= it < 4
+data Visit { seed: Pick, number: Pick, keys: Pick }
+type Visits = List<Visit> where 1 <= it.size <= 6
+
+test "--series gives each series that I've played in, with the stars that I saw" (visits: Visits)
+    with scenarios {
+  set_time_limit(120s)
+  on_machine(() => {
+    var seen = Map<(u64, Int), Int>(), current: u64 = 0
+    for visit in visits {
+      current = seeds[visit.seed]
+      number = numbers[visit.number]
+      game = begin("--save kept --seed {current} --puzzle {number}")
+      heading = copy press(game, visit_keys[visit.keys]).lines()[0]
+      if number >= 14 { seen[(current, number)] = heading.count("★") }
+      quit(game)
+    }
+
+    var expected = ""
+    for seed in seeds {
+      stars = seen.filter_map((id, best) => if id.0 == seed { best } else { none })
+      if stars.is_empty() and seed != current { continue }
+      expected += "seed {seed}: {stars.size} opened, {stars.sum().with_noun("star", "stars")}"
+      expected += if seed == current { ", current\n" } else { "\n" }
+    }
+
+    expect_series(expected)
+  })
+}
