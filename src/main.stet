@@ -11,6 +11,7 @@ import extra/term_ui as ui
 import ./app { App, PuzzleNumber }
 import ./autosave { Saves, Tray }
 import ./save_folder { Problem, SaveFolder }
+import ./series
 import ./view
 
 // A puzzle: reshape clay without tearing it or changing its holes.
@@ -20,7 +21,11 @@ data Options {
   seed: u64?,             // switch to this series of kneaded puzzles
   save: cli.File?,        // keep the game in this folder instead of ~/.doughnut
   no_save: Bool,          // don't read or write a saved game
-} where save is none or not no_save, "--save and --no-save can't be used together"
+  series: Bool,           // list the saved game's series, and don't play
+}
+  where save is none or not no_save, "--save and --no-save can't be used together",
+    not series or (puzzle is none and seed is none and not no_save),
+    "--series can't be used with --puzzle, --seed or --no-save"
 
 Options is cli.Cli {
   puzzle as "--puzzle N", seed as "--seed N", save as "--save FOLDER"
@@ -114,24 +119,35 @@ fn refuse(reason: LogLine) -> u8 {
   io.report(1, "doughnut: {reason}. Use --no-save to play without saving.")
 }
 
-fn play_saved_game(options: Options) -> u8 {
+fn print_series(saved: App?) -> u8 {
+  app = saved else return 0
+  for line in series.lines(app) { Console.print(line) }
+  0
+}
+
+fn use_saved_game(options: Options) -> u8 {
   // A start that's refused leaves the game untouched.
   claim before run_and_save(_, _) { SaveFolder.open returned _ and SaveFolder.load returned _ }
   claim never uses files except [run_and_save, io.make_folders, io.lock, io.read]
 
+  // --series writes no game.
+  claim if options.series { run_and_save never called }
+
   path = options.folder() else return refuse("can't find the folder ~/.doughnut without HOME")
   var folder = SaveFolder.open(path) catch e { return refuse(problem_text(e, path)) }
   saved = folder.load() catch e { return refuse(problem_text(e, path)) }
+  if options.series { return print_series(saved) }
+
   var app = options.applied_to(saved)
   on_screen(screen => with ScreenIo = screen.io() { run_and_save(edit app, edit folder) })
 }
 
 fn play(options: Options) -> u8 {
   // With --no-save, nothing is read or written.
-  claim never uses files except [play_saved_game]
-  claim if options.no_save { play_saved_game never called }
+  claim never uses files except [use_saved_game]
+  claim if options.no_save { use_saved_game never called }
 
-  if not options.no_save { return play_saved_game(options) }
+  if not options.no_save { return use_saved_game(options) }
 
   var app = options.applied_to(none)
   on_screen(screen => with ScreenIo = screen.io() { run_unsaved(edit app) })

@@ -36,8 +36,15 @@ fn play_and_kill() {
   _ = exec.stop(child, :kill, 5s)
 }
 
+fn expect_series() {
+  program = Env.get("PROGRAM") else panic("PROGRAM isn't set")
+  printed = exec.output("{program} --save kept --series", timeout: 10s)
+  if printed != "seed 5: 488 opened, 1461 stars, current\n" { panic("it printed {printed}") }
+}
+
 fn main() {
   save_long_game()
+  expect_series()
   play_and_kill()
 
   child = terminals.start()
