@@ -117,3 +117,17 @@ test "the rows of keys and the help offer the list" {
   expect screen_after("").contains("l list") and screen_after(solve_first).contains("l list")
   expect screen_after("?").contains("List the puzzles")
 }
+
+test "Tab passes a hinted impossible pair once it's called out, even after a restart" {
+  var app = App.new(4)
+  expect app.selected_after("hpl\t") == 4
+  expect app.selected_after("\r!pl\t") == 5
+  expect app.selected_after("{escape}nrpl\t") == 5
+}
+
+test "Tab goes back to a star that a wrong call cost" {
+  var app = App.new()
+  expect app.typed("!" + solve_first).contains("It matches! ★★☆")
+  app.go_to(13, app.seed)
+  expect app.selected_after("l\t") == 14 and app.selected_after("\t") == 1
+}
