@@ -45,3 +45,55 @@ test "a row says how its puzzle stands now, whatever its best stars" {
   app.start_over()
   expect app.listed()[3] is Row { best_stars: 3, standing: :untouched, .. }
 }
+
+fn Game.play_perfectly(edit self) {
+  @start_over()
+  if @puzzle.route() is some(route) {
+    for square in reverse route.steps { @move(square) }
+  } else {
+    @call_out()
+  }
+}
+
+// The first time through may be needed to forgive help.
+fn can_raise_stars(take game: Game) -> Bool {
+  before = game.best_stars
+  for _ in 0..2 { game.play_perfectly() }
+  game.best_stars > before
+}
+
+type Deed = hint | call_out | restart | undo | step | solve
+type Deeds = List<Deed> where it.size <= 12
+
+fn App.perform(edit self, deed: Deed) {
+  if @game.is_over() and deed is not :restart { return }
+  match deed {
+    :hint => @hint()
+    :call_out => @call_out()
+    :restart => @start_over()
+    :undo => @undo()
+    :step => {
+      @jump()
+      @lift_or_place()
+    }
+    :solve => @game.play_perfectly()
+  }
+}
+
+test "whatever I've done in a puzzle, the list's jump stops there just if I could win a star" (
+  deeds: Deeds,
+) {
+  set_time_limit(120s)
+
+  // Puzzle 2 is possible, and puzzle 4 isn't.
+  for number in [2, 4] {
+    var app = App.new(number)
+    for deed in deeds { app.perform(deed) }
+    expected = if can_raise_stars(app.game) { number } else { number + 1 }
+
+    app.turn(-1)
+    app.open_list()
+    app.jump_selection()
+    expect app.listing?.selected_row().number == expected
+  }
+}
