@@ -26,6 +26,7 @@
 15. f never counts as help, and forgives none.
 16. A save never overwrites a file that it finds something else has changed.
 17. Once saving can work again, my game is saved within two seconds, with no key pressed.
+18. The list's Tab never skips a star that I can win, and never gives away whether a pair is possible.
 
 ## Other rules
 - Everything beyond the board's edge is air, so clay can't trap a hole against the edge.

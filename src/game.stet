@@ -128,6 +128,12 @@ fn stars_for(puzzle: Puzzle, trail: Route, called_out: Feature?, was_helped: Boo
   max_stars - Int(was_helped) - Int(is_over_par)
 }
 
+// Whether the best stars can still be raised. Only a hint on an impossible pair costs one for good.
+pub fn Game.has_star_to_win(self) -> Bool {
+  is_star_lost = @was_helped and @puzzle.answer is :impossible(_)
+  @best_stars < max_stars - Int(is_star_lost)
+}
+
 // Lifts or places at this square, or fails with the reason why not.
 pub fn Game.move(edit self, square: Square) {
   claim succeeds == (old self).clay().can_move(square)

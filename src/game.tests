@@ -45,6 +45,7 @@ test "just one move over par costs a star" {
   var game = drawn_game("####.. ..####", "f7>j7 g7>k7")
   game.play([at(-1), at(2, 1), at(0), at(3), at(2, 1), at(4)])
   expect game.puzzle.par() == 2 and game.trail.move_count() == 3 and game.stars() == 2
+  expect game.has_star_to_win()
 }
 
 test "a refused move says why, and changes nothing" {

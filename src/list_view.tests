@@ -105,6 +105,7 @@ test "a row that's too long goes on in a second line" {
     number,
     title: "From Lump to Spectacles",
     best_stars: 3,
+    has_star_to_win: false,
     standing: :called_out,
     target,
   }

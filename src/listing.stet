@@ -1,6 +1,6 @@
 // The list of puzzles, and its selection. This module knows nothing about the screen.
 import ./figure { Figure }
-import ./game { Game, max_stars }
+import ./game { Game }
 
 pub table Standing | label: Str {
   untouched        | ""
@@ -10,13 +10,21 @@ pub table Standing | label: Str {
 }
 
 // A row has no Puzzle, so that whatever draws it can't give the answer away.
-pub data Row { number: Int, title: Text, best_stars: Int, standing: Standing, target: Figure }
+pub data Row {
+  number: Int,
+  title: Text,
+  best_stars: Int,
+  has_star_to_win: Bool,
+  standing: Standing,
+  target: Figure,
+}
 
 pub fn Row.of(number: Int, game: Game) -> Row {
   Row {
     number,
     title: game.puzzle.title,
     best_stars: game.best_stars,
+    has_star_to_win: game.has_star_to_win(),
     standing: standing_of(game),
     target: game.puzzle.target.figure,
   }
@@ -28,8 +36,6 @@ fn standing_of(game: Game) -> Standing {
   if game.can_undo() { :begun } else { :untouched }
 }
 
-fn Row.lacks_stars(self) -> Bool { @best_stars < max_stars }
-
 pub data Listing { rows: List<Row>, selected: Size } where selected < rows.size
 
 pub fn Listing.selected_row(self) -> read Row { @rows[@selected] }
@@ -39,12 +45,12 @@ pub fn Listing.move_selection(edit self, down: Int) {
   @selected = (@selected + down).clamp(0, @rows.size - 1)
 }
 
-// Selects the next row that lacks a star, wrapping round.
+// Selects the next row with a star to win, wrapping round.
 pub fn Listing.jump(edit self) {
   below = @selected + 1
-  if @rows[below..].find_where(row => row.lacks_stars()) is some(offset) {
+  if @rows[below..].find_where(row => row.has_star_to_win) is some(offset) {
     @selected = below + offset
-  } else if @rows.find_where(row => row.lacks_stars()) is some(index) {
+  } else if @rows.find_where(row => row.has_star_to_win) is some(index) {
     @selected = index
   }
 }

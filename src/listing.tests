@@ -2,8 +2,11 @@ import ./drawings { drawn_figure }
 
 fn after_jump(stars: [Int], selected: Size) -> Int {
   target = drawn_figure("#")
-  rows =
-    stars.map(best_stars => Row { number: 1, title: "", best_stars, standing: :matched, target })
+  rows = stars.map(best_stars => {
+    has_star_to_win = best_stars < 3
+    Row { number: 1, title: "", best_stars, has_star_to_win, standing: :matched, target }
+  })
+
   var listing = Listing { rows, selected }
   listing.jump()
   listing.selected
@@ -15,4 +18,5 @@ test after_jump {
   [3, 1, 0, 3], 2 => 1
   [0, 0], 1       => 0
   [3, 0, 3], 1    => 1
+  [3, 3, 3], 1    => 1
 }
