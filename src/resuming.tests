@@ -550,3 +550,15 @@ test "--series gives each series that I've played in, with the stars that I saw"
     expect_series(expected)
   })
 }
+
+test "a folder's name can end in /." with scenarios {
+  on_machine(() => {
+    for (first, second) in [("kept", each("kept/.", "kept/./.")), ("new/.", "new")] {
+      quit(begin("--save {first}"), play(2))
+      game = begin("--save {second}")
+      expect screen_of(game).contains("Moves: 1    Left to fill: 3")
+      expect_refusal("--save {first}", "another copy", first)
+      quit(game)
+    }
+  })
+}
