@@ -562,3 +562,32 @@ test "a folder's name can end in /." with scenarios {
     }
   })
 }
+
+// Each of these leads back to the folder whose name it follows.
+table Suffix  | text: Str {
+  slash       | "/"
+  dot         | "/."
+  up_and_back | "/../kept"
+}
+
+type Suffixes = List<Suffix> where it.size <= 4
+
+test "however a folder's name is spelled, it has the same game and the same lock" (
+  suffixes: Suffixes,
+) with scenarios {
+  set_time_limit(120s)
+  on_machine(() => {
+    spelled = "--save kept" + suffixes.map(suffix => suffix.text).join("")
+    quit(begin("--save kept --seed 5"), play(2))
+
+    game = begin(spelled)
+    expect press(game, play(2)).contains("Moves: 2")
+    expect_refusal("--save kept", "another copy", "kept")
+    quit(game)
+    expect run_command("{spelled} --series").stdout == "seed 5: 0 opened, 0 stars, current\n"
+
+    again = begin("--save kept")
+    expect screen_of(again).contains("Moves: 2")
+    quit(again)
+  })
+}
