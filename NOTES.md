@@ -63,6 +63,7 @@
 - The saved file counts as changed by its contents alone, so putting back what this copy last read or
   wrote there lets it save again. A change or a removal is noticed at the next save, and not while I'm idle.
 - If the program ends with my game unsaved, one line says why. Its status is the usual one.
+- A folder's name that ends in `/.` means the same folder as it does without that.
 - `--series` goes with `--save` alone. It makes a missing folder and refuses a bad one, a busy one or a
   damaged game, just as a start does. With no saved game it prints nothing. Its numbers have no commas.
 - Passing messages, the help page and the list don't reopen when I resume.

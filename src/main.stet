@@ -39,7 +39,11 @@ const time_to_stop = 5s
 
 // Returns none if there's no home folder to keep the game under.
 fn Options.folder(self) -> Path? {
-  if @save is some(chosen) { return chosen.path() }
+  if @save is some(chosen) {
+    // A Path that ends in /. can't take a slash, as the lock needs. This way the dot is dropped.
+    return if chosen.text().ends_with("/.") { "{chosen.setting()}/" } else { chosen.path() }
+  }
+
   settings.path("HOME/.doughnut") catch _ { none }
 }
 

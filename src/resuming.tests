@@ -557,7 +557,7 @@ test "a folder's name can end in /." with scenarios {
       quit(begin("--save {first}"), play(2))
       game = begin("--save {second}")
       expect screen_of(game).contains("Moves: 1    Left to fill: 3")
-      expect_refusal("--save {first}", "another copy", first)
+      expect_refusal("--save {first}", "another copy", first.trim_suffix("/."))
       quit(game)
     }
   })
