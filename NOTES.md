@@ -1,10 +1,7 @@
 # Notes
 
 ## Open questions about the spec
-- What should f do with 3 or less left to fill, if no order of those moves is legal? That happens when
-  a detour is needed, and on an impossible pair. Rules 2, 5 and 10 outrank finishing, so f says "f can't
-  finish from here by moving each square just once." and changes nothing else. The words are the same
-  either way, so they don't give away whether the pair is possible.
+None.
 
 ## Rules that must always hold
 1. The amount of clay never changes, counting the square in my hand.
@@ -39,6 +36,8 @@
 - With 3 or less left to fill, f moves the square in my hand and the spare ones to the wanted places,
   each once, in the legal order that gives the lowest count. It leaves the cursor alone. With more left,
   it says "f only finishes the last three squares." and changes nothing else.
+- If no order of those moves is legal, f takes no detour. It says "f can't finish from here by moving
+  each square just once." and changes nothing else. The words are the same on an impossible pair.
 - In a finished puzzle, in the list and on the help page, f is ignored.
 - Par is the length of the route that the puzzle came with, which may not be the shortest. It's shown
   only after a match, since it would give away that the pair is possible.
@@ -46,10 +45,11 @@
   Quitting, undo and other restarts forgive nothing. On an impossible pair a hint counts for good.
 - A hint looks for a short way on from my clay as it stands, and appears within half a second. The
   same seed and keys give the same hints.
+- Hints that are typed ahead aren't dropped.
 - A hint for an impossible pair says what to compare.
 - An impossible pair always has the same amount of clay, pins and beads on both sides.
-- About three kneaded puzzles in ten are impossible. Those take longer to make, so a rare pause after
-  n or l can give one away.
+- About three kneaded puzzles in ten are impossible. A kneaded puzzle's title can hint that it's
+  impossible, and so can a pause after n or l: 57 of 299 impossible pairs took over 50 ms to make.
 - Each kind of square looks different with 16 colors or none, so spare clay is also underlined.
 - Both boards always show each pin and bead, and which it is. Under my cursor it keeps its mark, on
   red and underlined. In a numbered region it keeps its mark too, or the first half, as in `(1`, if
@@ -60,6 +60,7 @@
 - With `--no-save`, or if q's save fails, q asks first, on any screen, if a puzzle of any series has a
   star or something to undo. A second q quits. Any other key that does something withdraws the
   question, and one that's ignored leaves it up. So does a retried save that works.
+- Ctrl-C never asks, even if my game isn't saved.
 - The saved file counts as changed by its contents alone, so putting back what this copy last read or
   wrote there lets it save again. A change or a removal is noticed at the next save, and not while I'm idle.
 - If the program ends with my game unsaved, one line says why. Its status is the usual one.
