@@ -80,6 +80,13 @@ pub type Game {
       and @best_stars >= old @best_stars
   }
 
+  // Once there's said to be no star to win, nothing that the player does wins one.
+  claim every method {
+    if not (old self).has_star_to_win() {
+      @best_stars == old @best_stars and not @has_star_to_win()
+    }
+  }
+
   // Help is only forgiven after a match, along with every move that it could have helped with.
   claim every method {
     if old @was_helped and not @was_helped {
@@ -130,6 +137,9 @@ fn stars_for(puzzle: Puzzle, trail: Route, called_out: Feature?, was_helped: Boo
 
 // Whether the best stars can still be raised. Only a hint on an impossible pair costs one for good.
 pub fn Game.has_star_to_win(self) -> Bool {
+  // It doesn't give the answer away: until a star is won, it's the same for both kinds of pair.
+  claim if @best_stars == 0 { result }
+
   is_star_lost = @was_helped and @puzzle.answer is :impossible(_)
   @best_stars < max_stars - Int(is_star_lost)
 }
@@ -225,6 +235,10 @@ pub fn Game.start_over(edit self) -> ignorable Bool {
 
   if @is_over() {
     // The hint for an impossible pair gave its answer, so that counts for good.
+    if @puzzle.answer is :impossible(feature) {
+      proof difference_remains(self, feature)
+    }
+
     was_helped = @was_helped and not @is_matched()
     self = Game { ..Game.new(@puzzle), was_helped, best_stars: @best_stars }
     return false

@@ -47,6 +47,24 @@ pub fn Listing.move_selection(edit self, down: Int) {
 
 // Selects the next row with a star to win, wrapping round.
 pub fn Listing.jump(edit self) {
+  claim @rows == old @rows
+  claim if any row in @rows { row.has_star_to_win } {
+    @rows[@selected].has_star_to_win
+  } else {
+    @selected == old @selected
+  }
+
+  // It passes no star on the way.
+  claim every index, row in @rows {
+    is_passed = if @selected > old @selected {
+      old @selected < index < @selected
+    } else {
+      index > old @selected or index < @selected
+    }
+
+    not (is_passed and row.has_star_to_win)
+  }
+
   below = @selected + 1
   if @rows[below..].find_where(row => row.has_star_to_win) is some(offset) {
     @selected = below + offset
