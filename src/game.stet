@@ -190,6 +190,8 @@ pub fn Game.finish(edit self) {
 
     proof finishing.straight_begins(@clay(), steps[..index + 1], @puzzle.target)
     @step(square, history: @history + [square])
+
+    // Once no steps are left, the clay is at its target.
     proof finishing.straight_begins(@clay(), steps[..index], @puzzle.target)
   }
 }
@@ -236,6 +238,7 @@ pub fn Game.start_over(edit self) -> ignorable Bool {
   if @is_over() {
     // The hint for an impossible pair gave its answer, so that counts for good.
     if @puzzle.answer is :impossible(feature) {
+      // Such a pair is never matched.
       proof difference_remains(self, feature)
     }
 
