@@ -1,9 +1,8 @@
 import random
 import ./app { App }
-import ./drawings { square_in }
+import ./drawings { drawn_game, square_in }
 import ./game { Game }
 import ./levels
-import ./screens { drawn_app }
 
 fn orders_of(items: [Square]) -> List<List<Square>> {
   if items.is_empty() { return [[]] }
@@ -16,8 +15,8 @@ fn squares_only_in(one: Clay, other: Clay) -> List<Square> {
   squares.filter(square => one.figure.at(square).is_clay and not other.figure.at(square).is_clay)
 }
 
-// A slow, plain account from the ticket's words. It gives each game that comes of carrying the
-// square in the hand, and then the spare ones, to the wanted places by hand.
+// A slow, plain model of f, which shares no code with the search. It gives each game that comes of
+// carrying the square in the hand, and then the spare ones, to the wanted places by hand.
 fn endings_by_hand(game: Game) -> List<Game> {
   (clay, target) = (game.clay(), game.puzzle.target)
   var endings = List<Game>()
@@ -64,7 +63,7 @@ fn expect_finish_as_by_hand(game: Game) {
 fn played(start: Str, target: Str, moves: Str, steps: [(Int, Int)]) -> Game {
   rows = target.words().list()
   drawing = List.filled_by(rows.size, row => "{start.words().list()[row]} {rows[row]}").join("\n")
-  var game = drawn_app(drawing, moves).game
+  var game = drawn_game(drawing, moves)
   for (column, row) in steps { game.move(square_in(start, column, row)) }
   game
 }
@@ -110,7 +109,7 @@ const small_pairs: List<(Str, Str)> = [
 test "finishing is the best that can be done by hand, after any play on a small pair" (seed: u32) {
   var rng = random.new(seed)
   (drawing, moves) = small_pairs[rng.below(small_pairs.size)]
-  var game = drawn_app(drawing, moves).game
+  var game = drawn_game(drawing, moves)
   for _ in 0..30 {
     expect_finish_as_by_hand(game)
     match rng.below(10) {

@@ -1,14 +1,6 @@
 import random
-import ./drawings { square_in }
-import ./levels { Level }
-
-fn game_of(level: Level) -> Game {
-  Game.new(level.puzzle() else panic("the level has a mistake"))
-}
-
-fn drawn_game(drawing: Str, moves: Str) -> Game {
-  game_of(Level { start_name: "A", target_name: "B", tip: "", drawing, moves })
-}
+import ./drawings { drawn_game, game_of, square_in }
+import ./levels
 
 // Three squares, which have to move one to the right.
 fn slide() -> Game { drawn_game("###. .###", "g7>j7") }
@@ -63,6 +55,17 @@ test "undo takes back a placement, and then its lift" {
 
 type Action = step(u8) | step_again | follow_hint | undo | start_over
 
+fn Game.perform(edit self, action: Action) {
+  safe = @clay().safe_squares()
+  match action {
+    :step(choice) => @move(safe[choice % safe.size])
+    :step_again => @move(@history.last() else return)
+    :follow_hint => if not @is_over() and @hint() is :move(square) { @move(square) }
+    :undo => _ = @undo()
+    :start_over => @start_over()
+  }
+}
+
 test "undo goes back through each position and its count of moves" (actions: List<Action>) {
   var game = game_of(levels.all[0]), past = List<(Undone, Clay, Int)>()
   for action in actions + List.filled(actions.size + 1, Action.undo) {
@@ -115,7 +118,7 @@ test "a wrong call costs a star, even after starting over" {
 }
 
 test "an impossible pair is won by calling it out" {
-  var game = drawn_game("###. #.##", "")
+  var game = drawn_game("###. #.##")
   var hinted = copy game
   game.call_out()
   expect game.called_out == :pieces and game.stars() == 3 and game.best_stars == 3
@@ -156,14 +159,7 @@ test "hints finish a level after any steps, hints, restarts and undos" (actions:
   var game = game_of(levels.all[1])
   for action in actions {
     if game.is_over() { break }
-    safe = game.clay().safe_squares()
-    match action {
-      :step(choice) => game.move(safe[choice % safe.size])
-      :step_again => game.move(game.history.last() else continue)
-      :follow_hint => if game.hint() is :move(square) { game.move(square) }
-      :undo => _ = game.undo()
-      :start_over => game.start_over()
-    }
+    game.perform(action)
   }
 
   game.follow_hints()

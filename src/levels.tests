@@ -1,4 +1,5 @@
 import ./differences { Feature }
+import ./drawings { drawn_level }
 
 fn puzzle_of(level: Level) -> Puzzle {
   level.puzzle() else panic("the level from {level.start_name} has a mistake")
@@ -25,7 +26,7 @@ test "no difference is found in a level that can be solved" {
 }
 
 fn is_accepted(drawing: Str, moves: Str) -> Bool {
-  Level { start_name: "A", target_name: "B", tip: "", drawing, moves }.puzzle() is not none
+  drawn_level(drawing, moves).puzzle() is not none
 }
 
 test is_accepted {

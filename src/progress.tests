@@ -1,3 +1,4 @@
+import ./drawings { drawn_game, game_of }
 import ./levels
 
 test "a game comes back exactly, after any steps, hints, restarts and undos" (
@@ -7,15 +8,7 @@ test "a game comes back exactly, after any steps, hints, restarts and undos" (
 ) {
   var game = game_of(levels.all[if is_impossible { 3 } else { 0 }])
   for action in actions {
-    safe = game.clay().safe_squares()
-    match action {
-      :step(choice) => game.move(safe[choice % safe.size])
-      :step_again => game.move(game.history.last() else continue)
-      :follow_hint => if not game.is_over() and game.hint() is :move(square) { game.move(square) }
-      :undo => _ = game.undo()
-      :start_over => game.start_over()
-    }
-
+    game.perform(action)
     expect game.progress().restored(game.puzzle) == game
   }
 
@@ -56,5 +49,5 @@ test "progress that couldn't have been made is refused" {
 }
 
 test "an impossible pair can't come back with a plan" {
-  expect slide().progress().restored(drawn_game("###. #.##", "").puzzle) is none
+  expect slide().progress().restored(drawn_game("###. #.##").puzzle) is none
 }

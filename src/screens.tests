@@ -3,9 +3,8 @@ import extra/term_ui as ui
 import extra/tui { Style }
 import ./app { App }
 import ./board { Tile }
+import ./drawings { drawn_game }
 import ./figure
-import ./game { Game }
-import ./levels { Level }
 import ./view
 
 pub type Screen { pub readonly lines: List<Text>, cells: List<List<(Char, Style)>> }
@@ -15,11 +14,7 @@ pub table Panel | title: Str {
   target        | "Target"
 }
 
-// A game of the pair in this drawing. It's impossible unless it has moves.
-pub fn drawn_app(drawing: Str, moves: Str = "") -> App {
-  puzzle = Level { start_name: "A", target_name: "B", tip: "", drawing, moves }.puzzle()
-  App { game: Game.new(puzzle else panic("the pair has a mistake")) }
-}
+pub fn drawn_app(drawing: Str, moves: Str = "") -> App { App { game: drawn_game(drawing, moves) } }
 
 // Types the keys on the smallest terminal that README.md allows.
 pub fn look(edit app: App, keys: Str = "") -> Screen {
