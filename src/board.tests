@@ -229,7 +229,7 @@ fn symbol_of(tile: Tile) -> Text {
 }
 
 // Calls the pair out, and returns the two boards laid out as its drawing is, and then the message.
-fn shown_difference(drawing: Str) -> Text {
+fn difference_as_drawing(drawing: Str) -> Text {
   var app = drawn_app(drawing)
   screen = look(edit app, "!")
   sides = [screen.board(:work), screen.board(:target)]
@@ -265,7 +265,7 @@ test "pieces are numbered" {
   drawing = """
     ##.#. ###..
     """
-  expect shown_difference(drawing) == """
+  expect difference_as_drawing(drawing) == """
     11.2. 111..
     Right, it's impossible! Count the pieces.
     Your clay has 2 and the target has 1, and no move can change that.
@@ -279,7 +279,7 @@ test "holes are numbered, and the outside isn't one" {
     #.#.#.. #..##..
     ####### ######.
     """
-  expect shown_difference(drawing) == """
+  expect difference_as_drawing(drawing) == """
     #####.. ######.
     #1#2#.. #11##..
     ####### ######.
@@ -290,9 +290,9 @@ test "holes are numbered, and the outside isn't one" {
 }
 
 test "a numbered region shows its pins and beads, and its number even if they fill it" {
-  expect shown_difference("+#.+.# +##+..").lines()[0] == "+1.>2.3 +11+.."
+  expect difference_as_drawing("+#.+.# +##+..").lines()[0] == "+1.>2.3 +11+.."
   holes = "######. ######.\n#o#o.#. #o.o.##\n######. ######."
-  expect shown_difference(holes).lines()[1] == "#(1#o2#. #o1o1##"
+  expect difference_as_drawing(holes).lines()[1] == "#(1#o2#. #o1o1##"
 }
 
 test "islands are numbered, and other pieces aren't" {
@@ -303,7 +303,7 @@ test "islands are numbered, and other pieces aren't" {
     #...#.. #...#..
     #####.. #####..
     """
-  expect shown_difference(drawing) == """
+  expect difference_as_drawing(drawing) == """
     #####.. #####..
     #...#.. #...#..
     #.1.#.. #...#.#
@@ -323,7 +323,7 @@ test "the walls around a pin are numbered, and its own piece isn't one" {
     #...#...... ......#...#
     #####...... ......#####
     """
-  expect shown_difference(drawing) == """
+  expect difference_as_drawing(drawing) == """
     11111...... ......#####
     1...1...... ......#...#
     1.@.1...#.. ..@...#.#.#
@@ -345,7 +345,7 @@ test "the walls around a bead are numbered from the inside out" {
     #.......# #.......#
     ######### #########
     """
-  expect shown_difference(drawing) == """
+  expect difference_as_drawing(drawing) == """
     222222222 111111111
     2.......2 1.......1
     2.111...2 1...###.1
@@ -363,7 +363,7 @@ test "the pieces that have two pins are numbered, and a third pin isn't marked" 
   drawing = """
     +#+.#.+ +.+##.+
     """
-  expect shown_difference(drawing) == """
+  expect difference_as_drawing(drawing) == """
     A1A.#.+ A.B22.+
     Right, it's impossible! Count the pieces that have the pins at @.
     Your clay has 1 and the target has 2, and no move can change that.
@@ -377,7 +377,7 @@ test "the holes that have two beads are numbered" {
     #o.o#.# #o#o..#
     ####### #######
     """
-  expect shown_difference(drawing) == """
+  expect difference_as_drawing(drawing) == """
     ####### #######
     #A1A#.# #A#B22#
     ####### #######
@@ -393,7 +393,7 @@ test "the pieces with some number of holes are numbered" {
     #.#.#.# #.#.#.#
     ###.### #####.#
     """
-  expect shown_difference(drawing) == """
+  expect difference_as_drawing(drawing) == """
     111.222 #####.#
     1.1.2.2 #.#.#.#
     111.222 #####.#
@@ -411,7 +411,7 @@ test "the holes with some number of islands are numbered" {
     #.....#.# #...#...#
     ######### #########
     """
-  expect shown_difference(drawing) == """
+  expect difference_as_drawing(drawing) == """
     ######### #########
     #11111#.# #...#...#
     #1#1#1#.# #.#.#.#.#

@@ -1,9 +1,7 @@
 import ./app { PuzzleId }
-import ./screens { look }
-
-const page_up = "\x1b[5~"
-const page_down = "\x1b[6~"
-const escape = "\x1b[27u"
+import ./screens {
+  down, escape, left, look, page_down, page_up, play, right, screen_after, typed, up,
+}
 
 // The lines of the list that aren't blank, without the target, and with spaces squeezed.
 fn App.rows_after(edit self, keys: Str) -> List<Text> {
@@ -20,12 +18,12 @@ fn App.selected_after(edit self, keys: Str) -> Int? {
 
 fn long_game() -> App {
   var app = App.new(4, seed: 5)
-  _ = app.typed("!")
+  _ = typed(edit app, "!")
   app.go_to(19, seed: 5)
-  _ = app.typed("!")
+  _ = typed(edit app, "!")
   app.go_to(16, seed: 6)
   app.go_to(16, seed: 5)
-  _ = app.typed(play(16))
+  _ = typed(edit app, play(16))
   app
 }
 
@@ -41,14 +39,14 @@ test "the list gives each puzzle's number, title, best stars and standing" {
     expect app.selected_after(key) == number
   }
 
-  screen = app.typed("\r")
+  screen = typed(edit app, "\r")
   expect screen.starts_with("19. From Lump") and screen.contains("Right, it's impossible! Count")
   expect app.rows_after("lw") == rows
 }
 
 test "the list opens after a match, and draws the selected target and not its clay" {
   var app = App.new(seed: 5)
-  expect app.rows_after(solve_first + "l")[0] == "> 1 From Brick to Boot ★★★ matched"
+  expect app.rows_after(play(8) + "l")[0] == "> 1 From Brick to Boot ★★★ matched"
   for number in 2..=14 {
     var opened = App { ..App.new(number, seed: 5), cursor: figure.squares[0] }
     expect look(edit app, "s").listed_target()[1..] == look(edit opened).board(:target)[1..]
@@ -81,18 +79,18 @@ test "Enter or Space goes to a puzzle as n does, and leaves the current one alon
 
 test "Esc or l goes back, and changes nothing" {
   var app = App.new(14)
-  _ = app.typed(play(3) + "h")
+  _ = typed(edit app, play(3) + "h")
   before = copy app
-  _ = app.typed("ls\t" + each(escape, "l"))
+  _ = typed(edit app, "ls\t" + each(escape, "l"))
   expect app == before
 }
 
 test "other keys do nothing in the list, and help goes back to it" {
   var app = App.new()
-  screen = app.typed(" ls")
+  screen = typed(edit app, " ls")
   before = copy app
-  expect app.typed("adurh!np\x7f{left}{right}\x1b[H\x1b[F\x1b[Z") == screen and app == before
-  expect app.typed("?sl") == screen_after("?") and app.typed(escape) == screen
+  expect typed(edit app, "adurh!np\x7f{left}{right}\x1b[H\x1b[F\x1b[Z") == screen and app == before
+  expect typed(edit app, "?sl") == screen_after("?") and typed(edit app, escape) == screen
 }
 
 test "a row that's too long goes on in a second line" {
@@ -111,11 +109,11 @@ test "a row that's too long goes on in a second line" {
   }
 
   var app = App { ..App.new(), listing: Listing { rows: List.filled(30, row), selected: 29 } }
-  expect app.rows_after("")[16..].join("\n") == expected and not app.typed("").contains("…")
+  expect app.rows_after("")[16..].join("\n") == expected and not typed(edit app, "").contains("…")
 }
 
 test "the rows of keys and the help offer the list" {
-  expect screen_after("").contains("l list") and screen_after(solve_first).contains("l list")
+  expect screen_after("").contains("l list") and screen_after(play(8)).contains("l list")
   expect screen_after("?").contains("List the puzzles")
 }
 
@@ -128,7 +126,7 @@ test "Tab passes a hinted impossible pair once it's called out, even after a res
 
 test "Tab goes back to a star that a wrong call cost" {
   var app = App.new()
-  expect app.typed("!" + solve_first).contains("It matches! ★★☆")
+  expect typed(edit app, "!" + play(8)).contains("It matches! ★★☆")
   app.go_to(13, app.seed)
   expect app.selected_after("l\t") == 14 and app.selected_after("\t") == 1
 }

@@ -8,7 +8,7 @@ import server/scenarios {
 import ./app { App }
 import ./main
 import ./save_file
-import ./screens { look }
+import ./screens { look, play }
 
 const home_game = "/home/me/.doughnut/game"
 
@@ -38,8 +38,6 @@ fn quit(game: HostProcess, keys: Str = "") {
   game.type_text("{keys}q")
   expect game.wait_for_exit(1s) == 0
 }
-
-fn play(steps: Int) -> Text { "\t ".repeat(steps) }
 
 fn expect_refusal(arguments: Str, reason: Str, folder: Str) {
   game = start_command(arguments, has_terminal: true)

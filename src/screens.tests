@@ -1,4 +1,4 @@
-// Helpers for tests that look at the two boards as a player does, with their styles.
+// Helpers for tests that type keys and look at the screen as a player does, with no terminal.
 import extra/term_ui as ui
 import extra/tui { Style }
 import ./app { App }
@@ -7,7 +7,26 @@ import ./drawings { drawn_game }
 import ./figure
 import ./view
 
-pub type Screen { pub readonly lines: List<Text>, cells: List<List<(Char, Style)>> }
+pub const up = "\x1b[A"
+pub const down = "\x1b[B"
+pub const right = "\x1b[C"
+pub const left = "\x1b[D"
+pub const page_up = "\x1b[5~"
+pub const page_down = "\x1b[6~"
+pub const escape = "\x1b[27u"
+
+// Tab and then Space, this many times over. Eight of them solve the first puzzle, in four moves.
+pub fn play(steps: Int) -> Text { "\t ".repeat(steps) }
+
+// The columns and rows of the smallest terminal that README.md allows.
+pub const smallest = (74, 23)
+
+pub type Screen {
+  pub readonly text: Text,
+  pub readonly lines: List<Text>,
+  pub readonly has_quit: Bool,
+  cells: List<List<(Char, Style)>>,
+}
 
 pub table Panel | title: Str {
   work          | "Your clay"
@@ -16,25 +35,40 @@ pub table Panel | title: Str {
 
 pub fn drawn_app(drawing: Str, moves: Str = "") -> App { App { game: drawn_game(drawing, moves) } }
 
-// Types the keys on the smallest terminal that README.md allows.
-pub fn look(edit app: App, keys: Str = "") -> Screen {
-  var session = ui.Session.new((74, 23))
+// Types the keys on a terminal of this size, and returns what it then shows.
+pub fn look(edit app: App, keys: Str = "", size: (Int, Int) = smallest) -> Screen {
+  var session = ui.Session.new(size)
   session.send_keys(keys)
   frame = session.render((edit provider) => with ui.View = edit provider { view.show(edit app) })
   Screen {
+    text: frame.text(),
     lines: frame.text().lines().map(line => copy line),
+    has_quit: session.has_quit(),
     cells: frame.runs().map(runs => {
       var row = runs.flat_map(run => run.text.char_list().map(char => (char, run.style)))
-      row.grow_to(74, (' ', Style {}))  // The runs leave out the blanks at the end of a row.
+
+      // The runs leave out the blanks at the end of a row.
+      row.grow_to(frame.columns, (' ', Style {}))
       row
     }),
   }
 }
 
+// The same, for a test that only reads the text.
+pub fn typed(edit app: App, keys: Str, size: (Int, Int) = smallest) -> Text {
+  look(edit app, keys, size).text
+}
+
+// The text on the screen after these keys, in a new game.
+pub fn screen_after(keys: Str) -> Text {
+  var app = App.new()
+  typed(edit app, keys)
+}
+
 fn Screen.tile_at(self, column: Int, row: Int) -> Tile {
-  ((left, style), (right, right_style)) = (@cells[row][column], @cells[row][column + 1])
-  expect right_style == style
-  Tile { text: "{left}{right}", style }
+  ((first, style), (second, second_style)) = (@cells[row][column], @cells[row][column + 1])
+  expect second_style == style
+  Tile { text: "{first}{second}", style }
 }
 
 // Returns the first row that has `marker`, and what's before `text` in it.
@@ -47,8 +81,8 @@ fn Screen.find(self, text: Str, marker: Str) -> (Text, Int) {
 // The tiles inside this panel, in the order of `figure.squares`.
 pub fn Screen.board(self, panel: Panel) -> List<Tile> {
   (before, top) = @find(panel.title, marker: "╭")
-  left = before.char_list().find_last_where(char => char == '╭') else panic("it has no corner")
-  figure.squares.map(square => @tile_at(left + 1 + 2 * square.column, top + 1 + square.row))
+  corner = before.char_list().find_last_where(char => char == '╭') else panic("it has no corner")
+  figure.squares.map(square => @tile_at(corner + 1 + 2 * square.column, top + 1 + square.row))
 }
 
 // The tiles of the target that's beside the list, in the same order.
