@@ -1,10 +1,8 @@
 // Times f in the built program, with three squares left to fill after some ten thousand moves.
-import exec
-import extra/tui
 import /src/app { App }
 import /src/figure { Square }
 import /src/save_folder { SaveFolder }
-import ./terminals { expect_within, wait_for }
+import ./terminals
 
 // Three moves that leave the first puzzle's clay as it was, and don't come off the count.
 const round_trip: List<Square> = [
@@ -34,10 +32,8 @@ fn save_long_attempt() {
 fn main() {
   save_long_attempt()
 
-  child = terminals.start()
-  terminal = Exec.stream(child, :input) else panic("it has no terminal")
-  var screen = tui.Pane.new(80, 24, 0)
-  wait_for(terminal, edit screen, "Moves: 10000    Left to fill: 3")
-  expect_within(500ms, terminal, edit screen, "f", "You took 10,003 moves.")
-  terminals.quit(child, terminal)
+  var game = terminals.start()
+  game.wait_for("Moves: 10000    Left to fill: 3")
+  game.expect_within(500ms, "f", "You took 10,003 moves.")
+  game.quit()
 }

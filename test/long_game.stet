@@ -1,10 +1,9 @@
 // Times the built program on a game of 500 finished puzzles, and then kills it and resumes.
 import exec
 import tasks
-import extra/tui
 import /src/app { App }
 import /src/save_folder { SaveFolder }
-import ./terminals { expect_within, wait_for }
+import ./terminals
 
 fn save_long_game() {
   var app = App.new(seed: 5)
@@ -23,22 +22,19 @@ fn save_long_game() {
 }
 
 fn play_and_kill() {
-  child = terminals.start()
-  terminal = Exec.stream(child, :input) else panic("it has no terminal")
-  var screen = tui.Pane.new(80, 24, 0)
-  expect_within(1s, terminal, edit screen, "", "1,500 stars in all")
-  expect_within(1s, terminal, edit screen, "l", "502 From Lump")
-  expect_within(1s, terminal, edit screen, "l", "Hand: empty")
-  expect_within(100ms, terminal, edit screen, "\t ", "Hand: full")
-  expect_within(100ms, terminal, edit screen, "\t ", "Moves: 1")
+  var game = terminals.start()
+  game.expect_within(1s, "", "1,500 stars in all")
+  game.expect_within(1s, "l", "502 From Lump")
+  game.expect_within(1s, "l", "Hand: empty")
+  game.expect_within(100ms, "\t ", "Hand: full")
+  game.expect_within(100ms, "\t ", "Moves: 1")
 
   _ = tasks.sleep(1s)
-  _ = exec.stop(child, :kill, 5s)
+  game.kill()
 }
 
 fn expect_series() {
-  program = Env.get("PROGRAM") else panic("PROGRAM isn't set")
-  printed = exec.output("{program} --save kept --series", timeout: 10s)
+  printed = exec.output("{terminals.program()} --save kept --series", timeout: 10s)
   if printed != "seed 5: 488 opened, 1461 stars, current\n" { panic("it printed {printed}") }
 }
 
@@ -47,9 +43,7 @@ fn main() {
   expect_series()
   play_and_kill()
 
-  child = terminals.start()
-  terminal = Exec.stream(child, :input) else panic("it has no terminal")
-  var screen = tui.Pane.new(80, 24, 0)
-  wait_for(terminal, edit screen, "Moves: 1")
-  terminals.quit(child, terminal)
+  var game = terminals.start()
+  game.wait_for("Moves: 1")
+  game.quit()
 }
