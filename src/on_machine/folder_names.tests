@@ -1,0 +1,45 @@
+// Each spelling of a folder's name means the same folder.
+import server/scenarios { run_command }
+import /src/screens { play }
+import ./machine { begin, expect_refusal, on_machine, press, quit, screen_of }
+
+// Each of these leads back to the folder whose name it follows.
+table Suffix  | text: Str {
+  slash       | "/"
+  dot         | "/."
+  up_and_back | "/../kept"
+}
+
+type Suffixes = List<Suffix> where it.size <= 4
+
+test "a folder's name can end in /." with scenarios {
+  on_machine(() => {
+    for (first, second) in [("kept", each("kept/.", "kept/./.")), ("new/.", "new")] {
+      quit(begin("--save {first}"), play(2))
+      game = begin("--save {second}")
+      expect screen_of(game).contains("Moves: 1    Left to fill: 3")
+      expect_refusal("--save {first}", "another copy", first.trim_suffix("/."))
+      quit(game)
+    }
+  })
+}
+
+test "however a folder's name is spelled, it has the same game and the same lock" (
+  suffixes: Suffixes,
+) with scenarios {
+  set_time_limit(120s)
+  on_machine(() => {
+    spelled = "--save kept" + suffixes.map(suffix => suffix.text).join("")
+    quit(begin("--save kept --seed 5"), play(2))
+
+    game = begin(spelled)
+    expect press(game, play(2)).contains("Moves: 2")
+    expect_refusal("--save kept", "another copy", "kept")
+    quit(game)
+    expect run_command("{spelled} --series").stdout == "seed 5: 0 opened, 0 stars, current\n"
+
+    again = begin("--save kept")
+    expect screen_of(again).contains("Moves: 2")
+    quit(again)
+  })
+}
