@@ -2,6 +2,7 @@ import ./app { PuzzleId }
 import ./screens {
   down, escape, left, look, page_down, page_up, play, right, screen_after, typed, up,
 }
+import ./figure
 
 // The lines of the list that aren't blank, without the target, and with spaces squeezed.
 fn App.rows_after(edit self, keys: Str) -> List<Text> {

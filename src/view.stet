@@ -1,11 +1,11 @@
 // What the screen shows, and what each key does.
 import extra/term_ui as ui
 import extra/tui { Frame, Run, Style }
-import ./app { App, Notice }
+import ./app { App }
 import ./board
-import ./differences { Feature }
-import ./figure { Figure }
-import ./game { Game, max_stars }
+import ./game { Game }
+import ./help_page
+import ./messages { stars_text }
 
 part list_view
 
@@ -89,7 +89,7 @@ fn screen(app: App) {
 }
 
 fn quit_question(app: App) {
-  if app.is_asking_to_quit() { ui.text(notice_text(:confirm_quit), style: bold) }
+  if app.is_asking_to_quit() { ui.text(messages.notice_text(:confirm_quit), style: bold) }
 }
 
 fn save_warning(app: App) {
@@ -117,8 +117,6 @@ fn heading(app: App) {
 fn total_stars(app: App) {
   ui.label("{app.total_stars().with_noun("star", "stars")} in all", style: dim)
 }
-
-fn stars_text(stars: Int) -> Text { "★".repeat(stars) + "☆".repeat(max_stars - stars) }
 
 fn boards(app: App) {
   (clay, target) = (app.game.clay(), app.game.puzzle.target.figure)
@@ -170,60 +168,14 @@ fn status(game: Game) {
 fn message(app: App) {
   (clay, target) = (app.game.clay(), app.game.puzzle.target.figure)
   if app.game.called_out is some(feature) {
-    ui.label("Right, it's impossible! Count the {feature_text(feature, target)}.", style: success)
-    (ours, theirs) = (feature.count(clay.figure), feature.count(target))
-    ui.label("Your clay has {ours} and the target has {theirs}, and no move can change that.")
+    ui.label(messages.called_out_text(feature, target), style: success)
+    ui.label(messages.counts_text(feature, clay.figure, target))
   } else if app.game.is_matched() {
-    ui.label("It matches! {stars_text(app.game.stars())}", style: success)
-    ui.label(score_text(app.game))
+    ui.label(messages.matched_text(app.game), style: success)
+    ui.label(messages.score_text(app.game))
   } else if app.notice is some(notice) {
-    ui.text(notice_text(notice), style: if notice is :refused(_) { warning } else { bold })
+    ui.text(messages.notice_text(notice), style: if notice is :refused(_) { warning } else { bold })
   }
-}
-
-// Par is kept back until now, since only a pair that can be solved has one.
-fn score_text(game: Game) -> Text {
-  moves = game.trail.move_count().with_noun("move", "moves")
-  par = game.puzzle.par() else panic("a pair that was matched is solvable")
-  "You took {moves}{if game.was_helped { " and some help" } else { "" }}. Par is {par}."
-}
-
-fn notice_text(notice: Notice) -> Text {
-  match notice {
-    :refused(refusal) => refusal.message
-    :not_finished(:too_many_left) => "f only finishes the last three squares."
-    :not_finished(:no_straight_way) => "f can't finish from here by moving each square just once."
-    :nothing_to_undo => "There's nothing to undo."
-    :started_over => "Started over. Press u to take that back."
-    :needs_detour => "No safe square gets you closer just now. Try a detour, or undo."
-    :hinted(:move(_)) => "Hint: press Space here."
-    :hinted(:compare(feature)) => "Hint: no move will help. Compare {feature_topic(feature)}."
-    :wrong_call => "No, this one can be done."
-    :confirm_quit => "Press q again to quit. Your progress won't be saved."
-  }
-}
-
-// Words for what's counted, to go with the numbers and marks that `board.draw_difference` draws.
-fn feature_text(feature: Feature, figure: Figure) -> Text {
-  mark = board.landmark_mark
-  match feature {
-    :pieces => "pieces"
-    :holes => "holes"
-    :islands => "islands inside holes"
-    :walls_around(square) => "walls around the {figure.at(square).name} at {mark}"
-    :homes_of(square, _) if figure.at(square) == :pin => "pieces that have the pins at {mark}"
-    :homes_of(_, _) => "holes that have the beads at {mark}"
-    :pieces_with_holes(count) => "pieces that have just {count.with_noun("hole", "holes")}"
-    :holes_with_islands(count) => "holes that have just {count.with_noun("island", "islands")}"
-  }
-}
-
-table feature_topic(feature: Feature) -> Str {
-  :pieces                             => "the numbers of pieces"
-  :holes                              => "the numbers of holes"
-  :islands or :holes_with_islands(_)  => "which islands are in which holes"
-  :walls_around(_) or :homes_of(_, _) => "where the pins and beads lie"
-  :pieces_with_holes(_)               => "which holes are in which pieces"
 }
 
 fn key_rows(game: Game) {
@@ -267,32 +219,9 @@ fn key_row(keys: [(Str, Str)]) {
   ui.styled_text(runs, wraps: false)
 }
 
-const help_text = """
-  Make your clay match the target. Lift a square from an edge, and place it
-  on another. You may never split, join, open or close anything, or leave
-  clay touching only at a corner. Pins and beads stay where they are.
-  Some pairs are impossible, because they differ in their pieces, in their
-  holes, or in what lies inside what. Call those out instead.
-  A puzzle is worth three stars. You lose one for more moves than par, and
-  one for a hint or a wrong call, until you match it and start over. On an
-  impossible pair, a hint costs its star for good.
-
-  Arrows, w a s d   Move the cursor. It's [] on a safe square, or else ][.
-                    On a pin or a bead, it's red and underlined.
-  Tab               Jump to a safe square that differs from the target.
-  Space, Enter      Lift or place a square.
-  f                 Finish the last three squares. That isn't help.
-  u, Backspace      Undo a lift, a placement or a restart.
-  r                 Start over. Once a puzzle is won, u can't undo that.
-  !                 Call the pair impossible.
-  h                 Get a hint. It looks for a short way on from here.
-  n, p              Go to the next or the previous puzzle.
-  l                 List the puzzles, and choose one.
-  """
-
 fn help(app: App) {
   with_save_warning(app, () => ui.label("From Doughnut to Mug", style: bold))
-  ui.text(help_text)
+  ui.text(help_page.text)
   ui.column(height: :fixed(1), () => quit_question(app))
   key_row([("Esc", "back"), ("q", "quit (it saves, or asks first if you'd lose progress)")])
 }

@@ -357,7 +357,7 @@ test "each level's tip, hint and ending fit on the screen" {
 
 test "the help fits, and holds the game still until it's closed" {
   screen = screen_after("?")
-  expect help_text.lines().all(line => screen.contains(line)) and screen.contains("Esc back")
+  expect help_page.text.lines().all(line => screen.contains(line)) and screen.contains("Esc back")
   expect screen_after("?hn!?") == screen_after("") and screen_after("? ") == screen_after("")
   expect screen_after("?\r") == screen_after("") and screen_after("?\x1b[27u") == screen_after("")
 }
@@ -407,7 +407,9 @@ test "q asks after a match, and again on the help page" {
   expect ending.contains(question) and ending.contains("You took 4 moves.")
   expect typed(edit app, "?") == screen_after("?")
   asking = typed(edit app, "q")
-  expect asking.contains(question) and asking.contains(help_text) and asking.contains("Esc back")
+  expect asking.contains(question)
+    and asking.contains(help_page.text)
+    and asking.contains("Esc back")
   expect not quits(play(8) + "q?q", 80) and quits(play(8) + "q?qq", 80)
 }
 
