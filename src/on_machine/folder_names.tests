@@ -1,5 +1,6 @@
 // Each spelling of a folder's name means the same folder.
-import server/scenarios { run_command }
+import io
+import server/scenarios { CommandResult, main_host, run_command, write_file }
 import /src/screens { play }
 import ./machine { begin, expect_refusal, on_machine, press, quit, screen_of }
 
@@ -41,5 +42,18 @@ test "however a folder's name is spelled, it has the same game and the same lock
     again = begin("--save kept")
     expect screen_of(again).contains("Moves: 2")
     quit(again)
+  })
+}
+
+test "--series makes a folder whose name ends in /., and names it without the dot" with scenarios {
+  on_machine(() => {
+    expect run_command("--save a/b/. --series") == CommandResult {}
+    expect main_host().run_function(() => io.list_names("a/b")).is_empty()
+
+    write_file("a/b/game", "hello")
+    expect run_command("--save a/b/. --series") == CommandResult {
+      exit_code: 1,
+      stderr: "doughnut: the game in the folder a/b/ is damaged. Use --no-save to play without saving.\n",
+    }
   })
 }

@@ -49,14 +49,14 @@ pub fn play_three_puzzles() {
   quit(begin("--puzzle 16"), play(16))
 }
 
-// Expects that the first move gets saved in the folder `kept` within two seconds, with no key
-// pressed.
-pub fn expect_first_move_saved_unprompted(game: HostProcess) {
+// Expects the game in the folder `kept` to be saved within two seconds, with no key pressed, and so
+// to come back with this status after a kill.
+pub fn expect_saved_unprompted(game: HostProcess, status: Str) {
   wait(2s)
   expect not screen_of(game).contains("Not saved")
 
   again = kill_and_resume(game)
-  expect screen_of(again).contains("Hand: empty    Moves: 1    Left to fill: 3")
+  expect screen_of(again).contains(status)
   quit(again)
 }
 

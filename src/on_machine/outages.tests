@@ -7,8 +7,7 @@ import /src/app { App }
 import /src/save_file
 import /src/screens { look, play }
 import ./machine {
-  begin, expect_first_move_saved_unprompted, home_game, kept_game, on_machine, press, quit,
-  screen_of,
+  begin, expect_saved_unprompted, home_game, kept_game, on_machine, press, quit, screen_of,
 }
 
 fn move_folder(from: Path, to: Path) { main_host().run_function(() => io.rename(from, to)) }
@@ -93,7 +92,7 @@ test "once a folder that was moved away is back, the game is saved with no key" 
     wait(3s)
 
     move_folder("away", "kept")
-    expect_first_move_saved_unprompted(game)
+    expect_saved_unprompted(game, "Hand: empty    Moves: 1    Left to fill: 3")
   })
 }
 

@@ -3,9 +3,7 @@ import server/scenarios {
   HostProcess, read_file_bytes, remove_file, set_disk_fault, wait, write_file,
 }
 import /src/screens { play }
-import ./machine {
-  begin, expect_first_move_saved_unprompted, kept_game, on_machine, press, quit, screen_of,
-}
+import ./machine { begin, expect_saved_unprompted, kept_game, on_machine, press, quit, screen_of }
 
 // The saved file of another game, which has three stars.
 fn make_backup() -> List<u8> {
@@ -86,6 +84,32 @@ test "a damaged file is left alone, and once it's removed the game is saved with
     expect read_file_bytes(kept_game) == "hello".bytes
 
     remove_file(kept_game)
-    expect_first_move_saved_unprompted(game)
+    expect_saved_unprompted(game, "Hand: empty    Moves: 1    Left to fill: 3")
+  })
+}
+
+test "once the file's contents are put back, the game is saved with no key" with scenarios {
+  on_machine(() => {
+    game = begin("--save kept")
+    _ = press(game, play(2))
+    wait(1s)
+    own = read_file_bytes(kept_game) else panic("it wasn't saved")
+    write_file(kept_game, "hello")
+    expect press(game, play(1)).contains("Not saved")
+
+    write_file(kept_game, own)
+    expect_saved_unprompted(game, "Hand: full     Moves: 1    Left to fill: 3")
+  })
+}
+
+test "a change is noticed at the next save, and not while the game is idle" with scenarios {
+  on_machine(() => {
+    game = begin("--save kept")
+    wait(1s)
+    write_file(kept_game, "hello")
+    wait(2s)
+    expect not screen_of(game).contains("Not saved")
+    expect press(game, play(1)).contains("Not saved")
+    quit(game, "q")
   })
 }

@@ -1,6 +1,6 @@
 // Where h leads.
 import /src/app { App }
-import /src/screens { drawn_app, play, screen_after, typed }
+import /src/screens { drawn_app, look, play, screen_after, typed }
 
 test "h moves the cursor to a step toward the target" {
   expect screen_after("h").contains("Hint: press Space here.")
@@ -19,4 +19,13 @@ test "hints find a short way on from where the player got stuck" {
 test "a hint for an impossible pair says what to compare" {
   var app = drawn_app("###. #.##")
   expect typed(edit app, "h").contains("no move will help. Compare the numbers of pieces.")
+}
+
+test "hints go on the same way after a restart that's undone, or a visit to another puzzle" {
+  var app = App.new(12)
+  expect typed(edit app, play(52) + "h ".repeat(4)).contains("Hand: empty    Moves: 27")
+  _ = typed(edit app, each("", "ru", "np"))
+  while not app.game.is_over() { _ = typed(edit app, "h ") }
+  expect look(edit app).message()
+    == ["It matches! ★☆☆", "You took 48 moves and some help. Par is 44."]
 }

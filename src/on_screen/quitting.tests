@@ -1,7 +1,7 @@
 // When q asks first, where its question shows, and what withdraws it.
 import /src/app { App }
 import /src/help_page
-import /src/screens { look, play, screen_after, smallest, typed }
+import /src/screens { escape, look, play, screen_after, smallest, typed }
 
 const question = "Press q again to quit. Your progress won't be saved."
 
@@ -81,4 +81,37 @@ test "on any screen, q quits just if the question is showing or there's nothing 
     expect typed(edit asked, "", size).contains(question)
     if key == "q" { app = asked }
   }
+}
+
+test "a message outlasts the help and the list, but not the question" {
+  var app = App.new()
+  for keys in [play(1) + "!", "?{escape}", "l{escape}", "l\r"] {
+    expect look(edit app, keys).message() == ["No, this one can be done."]
+  }
+
+  expect look(edit app, "q").message() == [question]
+  expect look(edit app, "?{escape}").message().is_empty()
+}
+
+test "a key that has nothing to do leaves the question up" {
+  var app = App.new()
+  for keys in [play(1) + "rq", "p", "r", "x"] {
+    screen = look(edit app, keys)
+    expect screen.message() == [question] and not screen.has_quit
+  }
+
+  expect look(edit app, "q").has_quit
+}
+
+test "n leaves the question up if there's no later puzzle" {
+  var app = App.new(Int.max_value())
+  expect look(edit app, play(1) + "qn").message() == [question]
+}
+
+test "keys that a small terminal ignores leave the question and the list as they were" {
+  var app = App.new()
+  before = typed(edit app, play(2) + "lsq", (80, 24))
+  expect before.contains("> 2 From Doughnut to Mug") and before.contains(question)
+  for key in ["s", "\r", "?"] { expect typed(edit app, key, (60, 10)).contains(question) }
+  expect typed(edit app, "", (80, 24)) == before
 }
