@@ -3,13 +3,12 @@ import ./clay { Clay }
 import ./differences { Feature }
 import ./figure { Square }
 import ./finishing { is_straight, with_steps }
-import ./invariance
 import ./puzzle { Puzzle }
 import ./refusals
 import ./routes { Route, leads, net_steps, with_step }
 import ./shortcuts
 
-part progress
+part progress, proofs/game
 
 pub const max_stars = 3
 const max_left_to_finish = 3
@@ -93,24 +92,6 @@ pub type Game {
       old @trail.here == @puzzle.target and @history.is_empty() and @earlier.is_empty()
     }
   }
-
-// Whatever the player has done, the pins and beads are where they were at the start.
-pub proof fn landmarks_stay_put(game: Game) {
-  claim game.clay().figure.has_landmarks_of(game.puzzle.start.figure)
-  claim game.puzzle.target.figure.has_landmarks_of(game.clay().figure)
-
-  routes.steps_keep_landmarks(game.trail.here, game.trail.steps, game.trail.goal)
-}
-
-// Whatever the player has done to an impossible pair, its difference is still there to be shown.
-pub proof fn difference_remains(game: Game, feature: Feature) {
-  require game.puzzle.answer == :impossible(feature)
-  claim feature.count(game.clay().figure) != feature.count(game.puzzle.target.figure)
-  claim not game.is_matched()
-
-  landmarks_stay_put(game)
-  invariance.steps_keep_count(game.trail.here, game.trail.steps, game.trail.goal, feature)
-}
 
 pub fn Game.new(take puzzle: Puzzle) -> Game {
   Game { trail: Route.at(puzzle.start), plan: puzzle.route(), puzzle }
@@ -279,40 +260,4 @@ pub fn Game.hint(edit self) -> Hint {
   route = shortcuts.improved(@plan else panic("a solvable pair has a plan"))
   @plan = route
   :move(route.next() else panic("the clay isn't at its target yet"))
-}
-
-// Undo takes back exactly the step that was just made, whichever it was. Nothing calls this.
-pub fn undo_takes_back_step(take game: Game, square: Square) -> Bool {
-  require game.clay().can_move(square)
-  claim succeeds and result
-  claim never panics
-
-  before = game.clay()
-  game.move(square)
-  game.undo() == :step(square) and game.clay() == before
-}
-
-// Undo takes back a restart of an unfinished puzzle, if that changed anything. Nothing calls this.
-pub fn undo_takes_back_restart(take game: Game) -> Bool {
-  require not game.is_over()
-  claim result
-  claim never panics
-
-  before = (game.clay(), game.trail.move_count())
-  game.start_over()
-  if (game.clay(), game.trail.move_count()) == before { return true }
-  game.undo() == :restart and (game.clay(), game.trail.move_count()) == before
-}
-
-// A hint's move shortens the way that's left, so following hints finishes a solvable puzzle.
-// Nothing calls this. It's a function only because a claim can't make a call that edits.
-pub fn hint_brings_target_closer(take game: Game) -> Bool {
-  require game.plan is not none, not game.is_matched()
-  claim succeeds and result
-  claim never panics
-
-  before = game.plan else return false
-  :move(square) = game.hint() else return false
-  game.move(square)
-  game.plan is some(after) and after.steps.size < before.steps.size
 }
