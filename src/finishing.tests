@@ -56,7 +56,7 @@ fn expect_finish_as_by_hand(game: Game) {
 
   finished.finish()
   expect finished.is_matched() and endings.has(finished)
-  expect endings.all(ending => finished.trail.move_count() <= ending.trail.move_count())
+  expect endings.all(ending => finished.move_count() <= ending.move_count())
 }
 
 // Lifts and places at these columns and rows of the pair's start.
@@ -72,16 +72,16 @@ test "squares that have to go in one order do" {
   var game = played("####...", "...####", "f7>j7 g7>k7 h7>l7", [])
   expect endings_by_hand(game).size == 1
   game.finish()
-  expect game.is_matched() and game.trail.move_count() == 3 and game.stars() == 3
+  expect game.is_matched() and game.move_count() == 3 and game.stars() == 3
 }
 
 test "several wrong moves in a row all come off the count" {
   wrong_moves = [(0, 0), (3, 1), (3, 1), (0, 0), (0, 0), (4, 0), (1, 0), (3, 1), (2, 0), (4, 1)]
   var game = played("####..", "..####", "f7>j7 g7>k7", wrong_moves)
-  expect game.trail.move_count() == 3 and game.left_to_fill() == 2
-  expect endings_by_hand(game).any(ending => ending.trail.move_count() == 5)
+  expect game.move_count() == 3 and game.left_to_fill() == 2
+  expect endings_by_hand(game).any(ending => ending.move_count() == 5)
   game.finish()
-  expect game.trail.move_count() == 2 and game.stars() == 3
+  expect game.move_count() == 2 and game.stars() == 3
 }
 
 test "finishing is the best that can be done by hand, near the end of any level" (

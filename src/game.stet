@@ -8,7 +8,7 @@ import ./refusals
 import ./routes { Route, leads, net_steps, with_step }
 import ./shortcuts
 
-part progress, proofs/game
+part attempt, progress, proofs/game
 
 pub const max_stars = 3
 const max_left_to_finish = 3
@@ -22,27 +22,12 @@ pub type Undone = step(Square) | restart
 // since that would give its answer away.
 pub type FinishRefusal = too_many_left | no_straight_way
 
-// A game's trail, history and plan, as they were just before a restart.
-type Attempt { trail: Route, history: List<Square>, plan: Route? }
-
-// Whether a game of this puzzle would keep its claims if it went back to the attempt.
-spec fn Attempt.suits(self, puzzle: Puzzle) -> Bool {
-  @trail.goal == puzzle.start
-    and leads(@trail.here, @history, puzzle.start)
-    and @trail.steps == net_steps(@history)
-    and @trail.here.amount() == puzzle.start.amount()
-    and (@plan is not none) == (puzzle.answer is :solvable(_))
-    and if @plan is some(route) { route.here == @trail.here and route.goal == puzzle.target }
-}
+// What can win stars. `call_out` is a right call, for this difference.
+type Change = step(Square) | step_back | call_out(Feature)
 
 pub type Game {
   pub readonly puzzle: Puzzle,
-  // The way back to the start. It counts the moves, so it omits a step that's taken straight back.
-  pub readonly trail: Route,
-  // Each lift and placement since the last restart, including those that the trail leaves out.
-  history: List<Square> = [],
-  // The way on to the target, if there is one.
-  plan: Route?,
+  attempt: Attempt,
   // What each restart set aside, for undo to bring back. The last is the latest.
   earlier: List<Attempt> = [],
   // The difference, once the player has called the pair out.
@@ -51,23 +36,14 @@ pub type Game {
   pub readonly was_helped: Bool = false,
   pub readonly best_stars: Int = 0,
 }
-  // The clay got where it is by legal moves, and there's as much of it as there was at the start.
-  claim @trail.goal == @puzzle.start and leads(@trail.here, @history, @puzzle.start)
-  claim @trail.here.amount() == @puzzle.start.amount()
-
-  // The count of moves follows from the history, so it needn't be saved.
-  claim @trail.steps == net_steps(@history)
-
-  // The best stars take in this attempt's.
-  claim stars_for(@puzzle, @trail, @called_out, @was_helped) <= @best_stars <= max_stars
-
-  // Whatever the player has done, a pair that was solvable still is.
-  claim (@plan is not none) == (@puzzle.answer is :solvable(_))
-  claim if @plan is some(route) { route.here == @trail.here and route.goal == @puzzle.target }
-
-  // All of that is still so after a restart is taken back.
+  // Whatever the player has done, a pair that was solvable still is. That's so after a restart is
+  // taken back too, which never leads to a match.
+  claim @attempt.suits(@puzzle)
   claim every attempt in @earlier { attempt.suits(@puzzle) }
   claim every attempt in @earlier { attempt.trail.here != @puzzle.target }
+
+  // The best stars take in this attempt's.
+  claim stars_for(@puzzle, @attempt.trail, @called_out, @was_helped) <= @best_stars <= max_stars
 
   // A pair is only called out for its puzzle's own difference.
   claim if @called_out is some(feature) { @puzzle.answer == :impossible(feature) }
@@ -89,25 +65,27 @@ pub type Game {
   // Help is only forgiven after a match, along with every move that it could have helped with.
   claim every method {
     if old @was_helped and not @was_helped {
-      old @trail.here == @puzzle.target and @history.is_empty() and @earlier.is_empty()
+      old @attempt.trail.here == @puzzle.target
+        and @attempt.history.is_empty()
+        and @earlier.is_empty()
     }
   }
 
-pub fn Game.new(take puzzle: Puzzle) -> Game {
-  Game { trail: Route.at(puzzle.start), plan: puzzle.route(), puzzle }
-}
+pub fn Game.new(take puzzle: Puzzle) -> Game { Game { attempt: Attempt.new(puzzle), puzzle } }
 
-pub fn Game.clay(self) -> Clay { @trail.here }
+pub fn Game.clay(self) -> Clay { @attempt.trail.here }
 
-fn Game.is_at_start(self) -> Bool { @clay() == @puzzle.start and @trail.move_count() == 0 }
+pub fn Game.move_count(self) -> Int { @attempt.trail.move_count() }
 
-pub fn Game.is_matched(self) -> Bool { @trail.here == @puzzle.target }
+fn Game.is_at_start(self) -> Bool { @clay() == @puzzle.start and @move_count() == 0 }
+
+pub fn Game.is_matched(self) -> Bool { @clay() == @puzzle.target }
 
 pub fn Game.is_over(self) -> Bool { @is_matched() or @called_out is not none }
 
 pub fn Game.left_to_fill(self) -> Int { @clay().figure.squares_short_of(@puzzle.target.figure) }
 
-pub fn Game.stars(self) -> Int { stars_for(@puzzle, @trail, @called_out, @was_helped) }
+pub fn Game.stars(self) -> Int { stars_for(@puzzle, @attempt.trail, @called_out, @was_helped) }
 
 // One star is for finishing, one for needing no help, and one for taking no more moves than par.
 fn stars_for(puzzle: Puzzle, trail: Route, called_out: Feature?, was_helped: Bool) -> Int {
@@ -125,6 +103,23 @@ pub fn Game.has_star_to_win(self) -> Bool {
   @best_stars < max_stars - Int(is_star_lost)
 }
 
+// Makes the change, and records the stars if they're the best so far.
+fn Game.apply(edit self, change: Change) {
+  proved require match change {
+    :step(square) => @clay().can_move(square)
+    :step_back => not @attempt.history.is_empty()
+    :call_out(feature) => @puzzle.answer == :impossible(feature)
+  }
+
+  match change {
+    :step(square) => @attempt.step(square)
+    :step_back => @attempt.step_back()
+    :call_out(feature) => @called_out = feature
+  }
+
+  @best_stars = max(@best_stars, stars_for(@puzzle, @attempt.trail, @called_out, @was_helped))
+}
+
 // Lifts or places at this square, or fails with the reason why not.
 pub fn Game.move(edit self, square: Square) {
   claim succeeds == (old self).clay().can_move(square)
@@ -134,8 +129,8 @@ pub fn Game.move(edit self, square: Square) {
     @clay() == (old self).clay()
   }
 
-  if not @trail.here.can_move(square) { fail refusals.explain(@trail.here, square) }
-  @step(square, history: @history + [square])
+  if not @clay().can_move(square) { fail refusals.explain(@clay(), square) }
+  @apply(:step(square))
 }
 
 // Moves the last few squares as the player would, or fails with the reason why not.
@@ -148,8 +143,8 @@ pub fn Game.finish(edit self) {
   claim if succeeds {
     any steps: List<Square> {
       is_straight((old self).clay(), steps, @puzzle.target)
-        and @history == old @history + steps.reversed()
-        and @trail.steps == with_steps(old @trail.steps, steps)
+        and @attempt.history == old @attempt.history + steps.reversed()
+        and @attempt.trail.steps == with_steps(old @attempt.trail.steps, steps)
     }
   }
 
@@ -158,26 +153,27 @@ pub fn Game.finish(edit self) {
   // With three or fewer left, it's never refused if there's a way, and no way takes fewer moves.
   claim every steps: List<Square> {
     if (old self).left_to_fill() <= 3 and is_straight((old self).clay(), steps, @puzzle.target) {
-      succeeds and @trail.move_count() <= with_steps(old @trail.steps, steps).size / 2
+      succeeds and @move_count() <= with_steps(old @attempt.trail.steps, steps).size / 2
     }
   }
 
   if @left_to_fill() > max_left_to_finish { fail FinishRefusal.too_many_left }
-  steps = finishing.best_way(@trail, @puzzle.target) else fail FinishRefusal.no_straight_way
+  steps = finishing.best_way(@attempt.trail, @puzzle.target) else fail FinishRefusal.no_straight_way
   for index, square in reverse steps {
     invariant is_straight(@clay(), steps[..index], @puzzle.target)
-    invariant @history == old @history + steps[index..].reversed()
-    invariant with_steps(@trail.steps, steps[..index]) == with_steps(old @trail.steps, steps)
+    invariant @attempt.history == old @attempt.history + steps[index..].reversed()
+    invariant with_steps(@attempt.trail.steps, steps[..index])
+      == with_steps(old @attempt.trail.steps, steps)
 
     proof finishing.straight_begins(@clay(), steps[..index + 1], @puzzle.target)
-    @step(square, history: @history + [square])
+    @apply(:step(square))
 
     // Once no steps are left, the clay is at its target.
     proof finishing.straight_begins(@clay(), steps[..index], @puzzle.target)
   }
 }
 
-pub fn Game.can_undo(self) -> Bool { not @history.is_empty() or not @earlier.is_empty() }
+pub fn Game.can_undo(self) -> Bool { not @attempt.history.is_empty() or not @earlier.is_empty() }
 
 pub fn Game.has_progress(self) -> Bool { @best_stars > 0 or @can_undo() }
 
@@ -188,30 +184,18 @@ pub fn Game.undo(edit self) -> Undone? {
   // Undo only runs out at the start.
   claim if result is none { @clay() == @puzzle.start }
 
-  if @history.last() is some(square) {
-    @step(square, history: @history[..@history.size - 1])
+  if @attempt.history.last() is some(square) {
+    @apply(:step_back)
     return :step(square)
   }
 
-  Attempt { trail, history, plan } = try @earlier.pop()
-  (@trail, @history, @plan) = (trail, history, plan)
+  @attempt = try @earlier.pop()
   :restart
-}
-
-fn Game.step(edit self, square: Square, take history: List<Square>) {
-  proved require @trail.here.can_move(square)
-  proved require leads(@trail.here.moved(square), history, @puzzle.start)
-  proved require net_steps(history) == with_step(@trail.steps, square)
-
-  @history = history
-  @trail.step(square)
-  if edit @plan is some(route) { route.step(square) }
-  @best_stars = max(@best_stars, stars_for(@puzzle, @trail, @called_out, @was_helped))
 }
 
 // Returns whether this made a step for undo to take back.
 pub fn Game.start_over(edit self) -> ignorable Bool {
-  claim @clay() == @puzzle.start and @trail.move_count() == 0 and @called_out is none
+  claim @clay() == @puzzle.start and @move_count() == 0 and @called_out is none
   claim result == (not (old self).is_over() and not (old self).is_at_start())
   claim if (old self).is_over() { not @can_undo() } else { result or identical(self, old self) }
   claim @was_helped == (old @was_helped and not (old self).is_matched())
@@ -230,8 +214,7 @@ pub fn Game.start_over(edit self) -> ignorable Bool {
 
   if @is_at_start() { return false }
 
-  @earlier.push(Attempt { trail: @trail, history: @history, plan: @plan })
-  (@trail, @history, @plan) = (Route.at(@puzzle.start), [], @puzzle.route())
+  @earlier.push(replace(edit @attempt, Attempt.new(@puzzle)))
   true
 }
 
@@ -241,10 +224,8 @@ pub fn Game.call_out(edit self) {
 
   match @puzzle.answer {
     :solvable(_) => @was_helped = true
-    :impossible(feature) => @called_out = feature
+    :impossible(feature) => @apply(:call_out(feature))
   }
-
-  @best_stars = max(@best_stars, stars_for(@puzzle, @trail, @called_out, @was_helped))
 }
 
 pub fn Game.hint(edit self) -> Hint {
@@ -257,7 +238,7 @@ pub fn Game.hint(edit self) -> Hint {
   @was_helped = true
   if @puzzle.answer is :impossible(feature) { return :compare(feature) }
 
-  route = shortcuts.improved(@plan else panic("a solvable pair has a plan"))
-  @plan = route
+  route = shortcuts.improved(@attempt.plan else panic("a solvable pair has a plan"))
+  @attempt.plan = route
   :move(route.next() else panic("the clay isn't at its target yet"))
 }

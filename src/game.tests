@@ -23,20 +23,20 @@ test "a move over par costs a star, and the best result is kept" {
   var game = slide()
   game.play([at(0), at(1, 1)])
   game.start_over()
-  expect game.clay() == game.puzzle.start and game.trail.move_count() == 0
+  expect game.clay() == game.puzzle.start and game.move_count() == 0
 
   game.play([at(2), at(-1), at(1), at(-2), at(-2), at(1), at(-1), at(2), at(0), at(3)])
-  expect game.trail.move_count() == 1 and game.stars() == 3  // The detour was taken back.
+  expect game.move_count() == 1 and game.stars() == 3  // The detour was taken back.
 
   game.start_over()
   game.play([at(0), at(2, 1), at(1), at(2, -1), at(2, 1), at(1), at(2, -1), at(3)])
-  expect game.trail.move_count() == 4 and game.stars() == 2 and game.best_stars == 3
+  expect game.move_count() == 4 and game.stars() == 2 and game.best_stars == 3
 }
 
 test "just one move over par costs a star" {
   var game = drawn_game("####.. ..####", "f7>j7 g7>k7")
   game.play([at(-1), at(2, 1), at(0), at(3), at(2, 1), at(4)])
-  expect game.puzzle.par() == 2 and game.trail.move_count() == 3 and game.stars() == 2
+  expect game.puzzle.par() == 2 and game.move_count() == 3 and game.stars() == 2
   expect game.has_star_to_win()
 }
 
@@ -59,7 +59,7 @@ fn Game.perform(edit self, action: Action) {
   safe = @clay().safe_squares()
   match action {
     :step(choice) => @move(safe[choice % safe.size])
-    :step_again => @move(@history.last() else return)
+    :step_again => @move(@attempt.history.last() else return)
     :follow_hint => if not @is_over() and @hint() is :move(square) { @move(square) }
     :undo => _ = @undo()
     :start_over => @start_over()
@@ -80,14 +80,14 @@ test "undo goes back through each position and its count of moves" (actions: Lis
       }
       :undo => {
         undone = game.undo()
-        expect undone.map(last => (last, game.clay(), game.trail.move_count())) == past.pop()
+        expect undone.map(last => (last, game.clay(), game.move_count())) == past.pop()
         continue
       }
       :start_over => {
         if game.is_over() {
           past.clear()
-        } else if game.clay() != game.puzzle.start or game.trail.move_count() > 0 {
-          past.push((:restart, game.clay(), game.trail.move_count()))
+        } else if game.clay() != game.puzzle.start or game.move_count() > 0 {
+          past.push((:restart, game.clay(), game.move_count()))
         }
 
         game.start_over()
@@ -95,7 +95,7 @@ test "undo goes back through each position and its count of moves" (actions: Lis
       }
     }
 
-    past.push((:step(square), game.clay(), game.trail.move_count()))
+    past.push((:step(square), game.clay(), game.move_count()))
     game.move(square)
   }
 }
@@ -103,9 +103,9 @@ test "undo goes back through each position and its count of moves" (actions: Lis
 test "a restart is a step if moves are counted, even with the clay as it began" {
   var game = slide()
   game.play([at(0), at(1, 1), at(2), at(0), at(1, 1), at(2)])
-  expect game.clay() == game.puzzle.start and game.trail.move_count() == 3
-  expect game.start_over() and game.trail.move_count() == 0
-  expect game.undo() == :restart and game.trail.move_count() == 3
+  expect game.clay() == game.puzzle.start and game.move_count() == 3
+  expect game.start_over() and game.move_count() == 0
+  expect game.undo() == :restart and game.move_count() == 3
 }
 
 test "a wrong call costs a star, even after starting over" {

@@ -11,7 +11,7 @@ pub fn matched_text(game: Game) -> Text { "It matches! {stars_text(game.stars())
 
 // Par is kept back until now, since only a pair that can be solved has one.
 pub fn score_text(game: Game) -> Text {
-  moves = game.trail.move_count().with_noun("move", "moves")
+  moves = game.move_count().with_noun("move", "moves")
   par = game.puzzle.par() else panic("a pair that was matched is solvable")
   "You took {moves}{if game.was_helped { " and some help" } else { "" }}. Par is {par}."
 }

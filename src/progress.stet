@@ -12,14 +12,15 @@ pub data Progress {
   best_stars: Int,
 }
 
-fn SavedAttempt.of(history: [Square], plan: Route?) -> SavedAttempt {
-  SavedAttempt { history, plan: if plan is some(route) { route.steps } else { none } }
+fn SavedAttempt.of(attempt: Attempt) -> SavedAttempt {
+  plan = if attempt.plan is some(route) { route.steps } else { none }
+  SavedAttempt { history: attempt.history, plan }
 }
 
 pub fn Game.progress(self) -> Progress {
   Progress {
-    latest: SavedAttempt.of(@history, @plan),
-    earlier: @earlier.map(attempt => SavedAttempt.of(attempt.history, attempt.plan)),
+    latest: SavedAttempt.of(@attempt),
+    earlier: @earlier.map(attempt => SavedAttempt.of(attempt)),
     is_called_out: @called_out is not none,
     was_helped: @was_helped,
     best_stars: @best_stars,
@@ -60,7 +61,7 @@ fn restored_restarts(saved: [SavedAttempt], puzzle: Puzzle) -> List<Attempt>? {
 
 // Returns none if this isn't progress that could be made on the puzzle.
 pub fn Progress.restored(self, take puzzle: Puzzle) -> Game? {
-  Attempt { trail, history, plan } = try @latest.restored(puzzle)
+  attempt = try @latest.restored(puzzle)
   earlier = try restored_restarts(@earlier, puzzle)
 
   var called_out: Feature? = none
@@ -70,21 +71,20 @@ pub fn Progress.restored(self, take puzzle: Puzzle) -> Game? {
   }
 
   (was_helped, best_stars) = (@was_helped, @best_stars)
-  if not (stars_for(puzzle, trail, called_out, was_helped) <= best_stars <= max_stars) {
+  if not (stars_for(puzzle, attempt.trail, called_out, was_helped) <= best_stars <= max_stars) {
     return none
   }
 
-  Game { puzzle, trail, history, plan, earlier, called_out, was_helped, best_stars }
+  Game { puzzle, attempt, earlier, called_out, was_helped, best_stars }
 }
 
 // Whatever the player has done, the game that's restored is the game that was saved.
 pub proof fn game_comes_back(game: Game) {
   claim game.progress().restored(game.puzzle) == game
 
-  latest = Attempt { trail: game.trail, history: game.history, plan: game.plan }
-  attempt_comes_back(latest, game.puzzle)
+  attempt_comes_back(game.attempt, game.puzzle)
   prove every attempt in game.earlier {
-    SavedAttempt.of(attempt.history, attempt.plan).restored(game.puzzle) == attempt
+    SavedAttempt.of(attempt).restored(game.puzzle) == attempt
   } by {
     attempt_comes_back(attempt, game.puzzle)
   }
@@ -92,7 +92,7 @@ pub proof fn game_comes_back(game: Game) {
 
 proof fn attempt_comes_back(attempt: Attempt, puzzle: Puzzle) {
   require attempt.suits(puzzle)
-  claim SavedAttempt.of(attempt.history, attempt.plan).restored(puzzle) == attempt
+  claim SavedAttempt.of(attempt).restored(puzzle) == attempt
 
   routes.steps_can_be_walked(attempt.trail.here, attempt.history, puzzle.start)
   if attempt.plan is some(plan) { routes.route_comes_back(plan) }

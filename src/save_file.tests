@@ -122,7 +122,7 @@ const first_format = """
 test "a game in the first format still opens" {
   saved = codec.from_base64(first_format.replace("\n", "")) else panic("it's base64")
   var app = decode(saved) else panic("it was refused")
-  expect app.seed == 6 and app.game.trail.move_count() == 1 and app.total_stars() == 3
+  expect app.seed == 6 and app.game.move_count() == 1 and app.total_stars() == 3
   app.go_to(16, seed: 5)
   expect app.game.puzzle.target == App.new(2).game.puzzle.start and app.game.clay().is_holding
 }

@@ -160,9 +160,7 @@ fn legend() {
 
 fn status(game: Game) {
   hand = if game.clay().is_holding { "full " } else { "empty" }
-  ui.label(
-    "Hand: {hand}    Moves: {game.trail.move_count()}    Left to fill: {game.left_to_fill()}"
-  )
+  ui.label("Hand: {hand}    Moves: {game.move_count()}    Left to fill: {game.left_to_fill()}")
 }
 
 fn message(app: App) {

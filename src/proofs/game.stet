@@ -9,7 +9,8 @@ pub proof fn landmarks_stay_put(game: Game) {
   claim game.clay().figure.has_landmarks_of(game.puzzle.start.figure)
   claim game.puzzle.target.figure.has_landmarks_of(game.clay().figure)
 
-  routes.steps_keep_landmarks(game.trail.here, game.trail.steps, game.trail.goal)
+  trail = game.attempt.trail
+  routes.steps_keep_landmarks(trail.here, trail.steps, trail.goal)
 }
 
 // Whatever the player has done to an impossible pair, its difference is still there to be shown.
@@ -19,7 +20,8 @@ pub proof fn difference_remains(game: Game, feature: Feature) {
   claim not game.is_matched()
 
   landmarks_stay_put(game)
-  invariance.steps_keep_count(game.trail.here, game.trail.steps, game.trail.goal, feature)
+  trail = game.attempt.trail
+  invariance.steps_keep_count(trail.here, trail.steps, trail.goal, feature)
 }
 
 // Undo takes back exactly the step that was just made, whichever it was.
@@ -39,20 +41,20 @@ pub fn undo_takes_back_restart(take game: Game) -> Bool {
   claim result
   claim never panics
 
-  before = (game.clay(), game.trail.move_count())
+  before = (game.clay(), game.move_count())
   game.start_over()
-  if (game.clay(), game.trail.move_count()) == before { return true }
-  game.undo() == :restart and (game.clay(), game.trail.move_count()) == before
+  if (game.clay(), game.move_count()) == before { return true }
+  game.undo() == :restart and (game.clay(), game.move_count()) == before
 }
 
 // A hint's move shortens the way that's left, so following hints finishes a solvable puzzle.
 pub fn hint_brings_target_closer(take game: Game) -> Bool {
-  require game.plan is not none, not game.is_matched()
+  require game.attempt.plan is not none, not game.is_matched()
   claim succeeds and result
   claim never panics
 
-  before = game.plan else return false
+  before = game.attempt.plan else return false
   :move(square) = game.hint() else return false
   game.move(square)
-  game.plan is some(after) and after.steps.size < before.steps.size
+  game.attempt.plan is some(after) and after.steps.size < before.steps.size
 }
