@@ -16,7 +16,25 @@ pub type Notice =
   | needs_detour
   | hinted(Hint)
   | wrong_call
-  | confirm_quit
+
+// What a key can ask for, apart from quitting.
+pub type Command =
+  | move_cursor(right: Int, down: Int)
+  | jump
+  | lift_or_place
+  | finish
+  | undo
+  | start_over
+  | call_out
+  | hint
+  | next_puzzle
+  | previous_puzzle
+  | toggle_help
+  | open_list
+  | move_selection(down: Int)
+  | jump_selection
+  | go_to_selection
+  | close_list
 
 // The drawn puzzles come first, and kneaded ones follow without end.
 pub type PuzzleNumber = Int where it >= 1
@@ -46,6 +64,8 @@ pub data App {
   set_aside: Map<PuzzleId, Frozen<Game>> = Map(),
   cursor: Square = middle,
   notice: Notice? = none,
+  // Whether q has asked its question, so that the next q quits.
+  is_asking_to_quit: Bool = false,
   is_showing_help: Bool = false,
   // The list of puzzles, while it's open.
   listing: Listing? = none,
@@ -78,10 +98,64 @@ pub fn App.total_stars(self) -> Int {
   total
 }
 
-// Goes this many puzzles forward or back, if there's one there.
-pub fn App.turn(edit self, by: Int) {
-  number = PuzzleNumber.of(@number.checked_add(by) else return) else return
-  @go_to(number, @seed)
+// Every key but q comes through here, so this is the one place where q's question is withdrawn.
+pub fn App.perform(edit self, command: Command) {
+  // The question only stays up if nothing has changed.
+  claim if @is_asking_to_quit { identical(self, old self) }
+
+  if @ignores(command) { return }
+
+  @is_asking_to_quit = false
+  match command {
+    :move_cursor(right, down) => @move_cursor(right, down)
+    :jump => @jump()
+    :lift_or_place => @lift_or_place()
+    :finish => @finish()
+    :undo => @undo()
+    :start_over => @start_over()
+    :call_out => @call_out()
+    :hint => @hint()
+    :next_puzzle => @go_to(@number + 1, @seed)
+    :previous_puzzle => @go_to(@number - 1, @seed)
+    :toggle_help => @is_showing_help = not @is_showing_help
+    :open_list => @open_list()
+    :move_selection(down) => if edit @listing is some(listing) { listing.move_selection(down) }
+    :jump_selection => if edit @listing is some(listing) { listing.jump() }
+    :go_to_selection => @go_to_selection()
+    :close_list => @listing = none
+  }
+}
+
+// Whether the command has nothing to do, and so leaves even the notice and q's question alone.
+fn App.ignores(self, command: Command) -> Bool {
+  match command {
+    :next_puzzle => @number == Int.max_value()
+    :previous_puzzle => @number == 1
+    :start_over => @game.is_at_start() and not @game.is_over()
+    else => false
+  }
+}
+
+// Returns whether to quit now. This asks first if there's progress to lose.
+pub fn App.request_quit(edit self, is_saved: Bool) -> Bool {
+  // One press quits just if the game is saved, or no puzzle has a star or anything to undo.
+  // Otherwise the second does.
+  claim result
+    == (is_saved
+      or (old self).is_asking_to_quit
+      or (is_untouched(@game) and every _, other in @set_aside { is_untouched(other.value) }))
+  claim result or identical(self, App { ..old self, notice: none, is_asking_to_quit: true })
+
+  has_progress = @game.has_progress() or @set_aside.any((_, other) => other.has_progress())
+  if is_saved or not has_progress or @is_asking_to_quit { return true }
+
+  // The question takes the place of any notice, for good.
+  (@notice, @is_asking_to_quit) = (none, true)
+  false
+}
+
+spec fn is_untouched(game: Game) -> Bool {
+  game.best_stars <= 0 and not game.can_undo() and game.clay() == game.puzzle.start
 }
 
 pub fn App.go_to(edit self, number: PuzzleNumber, seed: u64) {
@@ -103,13 +177,13 @@ pub fn App.go_to(edit self, number: PuzzleNumber, seed: u64) {
 }
 
 // The cursor stops at the board's edge.
-pub fn App.move_cursor(edit self, right: Int, down: Int) {
+fn App.move_cursor(edit self, right: Int, down: Int) {
   @notice = none
   if Square.at(@cursor.column + right, @cursor.row + down) is some(square) { @cursor = square }
 }
 
 // Goes to the next safe square that differs from the target, in reading order.
-pub fn App.jump(edit self) {
+fn App.jump(edit self) {
   @notice = none
   (clay, target) = (@game.clay(), @game.puzzle.target.figure)
   useful = clay.safe_squares().filter(square => clay.figure.at(square) != target.at(square))
@@ -117,7 +191,7 @@ pub fn App.jump(edit self) {
   if next is some(square) { @cursor = square } else { @notice = :needs_detour }
 }
 
-pub fn App.lift_or_place(edit self) {
+fn App.lift_or_place(edit self) {
   // The square under the cursor moves if it's safe. If it isn't, the player is told why.
   claim if (old @game).clay().can_move(old @cursor) {
     @game.clay() == (old @game).clay().moved(old @cursor) and @notice is none
@@ -129,12 +203,12 @@ pub fn App.lift_or_place(edit self) {
   @game.move(@cursor) catch refusal { @notice = :refused(refusal) }
 }
 
-pub fn App.finish(edit self) {
+fn App.finish(edit self) {
   @notice = none
   @game.finish() catch refusal { @notice = :not_finished(refusal) }
 }
 
-pub fn App.undo(edit self) {
+fn App.undo(edit self) {
   @notice = none
   match @game.undo() {
     some(:step(square)) => @cursor = square
@@ -143,25 +217,19 @@ pub fn App.undo(edit self) {
   }
 }
 
-pub fn App.start_over(edit self) {
-  if @game.is_over() { @notice = none }
-  if @game.start_over() { @notice = :started_over }
+fn App.start_over(edit self) {
+  @notice = if @game.start_over() { :started_over } else { none }
 }
 
-pub fn App.call_out(edit self) {
+fn App.call_out(edit self) {
   @game.call_out()
   @notice = if @game.is_over() { none } else { :wrong_call }
 }
 
-pub fn App.hint(edit self) {
+fn App.hint(edit self) {
   hint = @game.hint()
   if hint is :move(square) { @cursor = square }
   @notice = :hinted(hint)
-}
-
-pub fn App.toggle_help(edit self) {
-  @withdraw_question()
-  @is_showing_help = not @is_showing_help
 }
 
 // The drawn puzzles, this series' kneaded ones that have been opened, and the lowest that hasn't.
@@ -179,11 +247,10 @@ fn App.listed_numbers(self) -> List<PuzzleNumber> {
   numbers.keys().sorted()
 }
 
-pub fn App.open_list(edit self) {
+fn App.open_list(edit self) {
   // Listing a puzzle doesn't open it.
-  claim identical(self, App { ..old self, listing: @listing, notice: @notice })
+  claim identical(self, App { ..old self, listing: @listing })
 
-  @withdraw_question()
   rows = @listed_numbers().map(number => {
     id = PuzzleId.of(number, @seed)
     Row.of(number, @game_of(id) else id.new_game())
@@ -193,49 +260,6 @@ pub fn App.open_list(edit self) {
   @listing = Listing { rows, selected }
 }
 
-pub fn App.move_selection(edit self, down: Int) {
-  @withdraw_question()
-  if edit @listing is some(listing) { listing.move_selection(down) }
-}
-
-pub fn App.jump_selection(edit self) {
-  @withdraw_question()
-  if edit @listing is some(listing) { listing.jump() }
-}
-
-pub fn App.go_to_selection(edit self) {
-  if @listing is some(listing) { @go_to(listing.selected_row().number, @seed) }
-  @close_list()
-}
-
-pub fn App.close_list(edit self) {
-  @withdraw_question()
-  @listing = none
-}
-
-fn App.withdraw_question(edit self) {
-  if @is_asking_to_quit() { @notice = none }
-}
-
-pub fn App.is_asking_to_quit(self) -> Bool { @notice is :confirm_quit }
-
-// Returns whether to quit now. This asks first if there's progress to lose.
-pub fn App.request_quit(edit self, is_saved: Bool) -> Bool {
-  // One press quits just if the game is saved, or no puzzle has a star or anything to undo.
-  // Otherwise the second does.
-  claim result
-    == (is_saved
-      or (old self).is_asking_to_quit()
-      or (is_untouched(@game) and every _, other in @set_aside { is_untouched(other.value) }))
-  claim result or identical(self, App { ..old self, notice: :confirm_quit })
-
-  has_progress = @game.has_progress() or @set_aside.any((_, other) => other.has_progress())
-  if is_saved or not has_progress or @is_asking_to_quit() { return true }
-
-  @notice = :confirm_quit
-  false
-}
-
-spec fn is_untouched(game: Game) -> Bool {
-  game.best_stars <= 0 and not game.can_undo() and game.clay() == game.puzzle.start
+fn App.go_to_selection(edit self) {
+  if @listing.take() is some(listing) { @go_to(listing.selected_row().number, @seed) }
 }

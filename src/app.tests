@@ -1,8 +1,8 @@
 test "all series share the drawn puzzles, and a kneaded one waits in its own" {
   var app = App.new(4, seed: 5)
-  app.call_out()
+  app.perform(:call_out)
   app.go_to(19, seed: 5)
-  app.call_out()
+  app.perform(:call_out)
   expect app.total_stars() == 6
 
   app.go_to(19, seed: 6)
@@ -36,13 +36,13 @@ test "the list has the drawn puzzles, this series' opened ones and the lowest ot
 
 test "a row says how its puzzle stands now, whatever its best stars" {
   var app = App.new(4)
-  app.jump()
-  app.lift_or_place()
-  app.start_over()
+  app.perform(:jump)
+  app.perform(:lift_or_place)
+  app.perform(:start_over)
   expect app.listed()[3] is Row { best_stars: 0, standing: :begun, .. }
-  app.call_out()
+  app.perform(:call_out)
   expect app.listed()[3] is Row { best_stars: 3, standing: :called_out, .. }
-  app.start_over()
+  app.perform(:start_over)
   expect app.listed()[3] is Row { best_stars: 3, standing: :untouched, .. }
 }
 
@@ -65,7 +65,7 @@ fn can_raise_stars(take game: Game) -> Bool {
 type Deed = hint | call_out | restart | undo | step | solve
 type Deeds = List<Deed> where it.size <= 12
 
-fn App.perform(edit self, deed: Deed) {
+fn App.carry_out(edit self, deed: Deed) {
   if @game.is_over() and deed is not :restart { return }
   match deed {
     :hint => @hint()
@@ -88,12 +88,12 @@ test "whatever I've done in a puzzle, the list's jump stops there just if I coul
   // Puzzle 2 is possible, and puzzle 4 isn't.
   for number in [2, 4] {
     var app = App.new(number)
-    for deed in deeds { app.perform(deed) }
+    for deed in deeds { app.carry_out(deed) }
     expected = if can_raise_stars(app.game) { number } else { number + 1 }
 
-    app.turn(-1)
-    app.open_list()
-    app.jump_selection()
+    app.perform(:previous_puzzle)
+    app.perform(:open_list)
+    app.perform(:jump_selection)
     expect app.listing?.selected_row().number == expected
   }
 }

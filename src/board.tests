@@ -29,7 +29,7 @@ fn expect_figure(screen: Screen, tiles: [Tile], figure: Figure, cursor: Square?)
 // Whether Space would change the clay, if the cursor were on this square.
 fn does_space_move(app: App, square: Square) -> Bool {
   var tried = App { ..app, cursor: square }
-  tried.lift_or_place()
+  tried.perform(:lift_or_place)
   tried.game.clay() != app.game.clay()
 }
 
@@ -123,7 +123,7 @@ test "squares that look alike mean the same, on any terminal" {
       }
     }
 
-    app.turn(1)
+    app.perform(:next_puzzle)
   }
 
   // Pins and beads, and clay or air that matches the target or not, and is safe or not.
@@ -446,7 +446,7 @@ test "after any wandering, a player who counts the numbered regions gets the mes
 ) {
   var rng = random.new(seed)
   var app = App.new(rng.between(1, 2 * levels.all.size), seed: u64(seed))
-  while app.game.puzzle.answer is :solvable(_) { app.turn(1) }
+  while app.game.puzzle.answer is :solvable(_) { app.perform(:next_puzzle) }
   for _ in 0..rng.below(100) {
     app.game.move(rng.choice(app.game.clay().safe_squares()) else panic("one is safe"))
   }

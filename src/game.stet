@@ -77,7 +77,7 @@ pub fn Game.clay(self) -> Clay { @attempt.trail.here }
 
 pub fn Game.move_count(self) -> Int { @attempt.trail.move_count() }
 
-fn Game.is_at_start(self) -> Bool { @clay() == @puzzle.start and @move_count() == 0 }
+pub fn Game.is_at_start(self) -> Bool { @clay() == @puzzle.start and @move_count() == 0 }
 
 pub fn Game.is_matched(self) -> Bool { @clay() == @puzzle.target }
 

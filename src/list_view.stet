@@ -1,23 +1,11 @@
-// The list of puzzles on the screen, and its keys.
+// The list of puzzles on the screen.
 part of view
 
 import ./listing { Listing, Row, Standing }
 
-const rows_per_page = 10
-
 // The target has no border here, since the rows need all the width that they can get.
 const list_columns = screen_columns - board.columns
 const list_lines = screen_rows - 5
-
-fn handle_list_keys(edit app: App) {
-  if ui.is_pressed(:up) or is_typed('w') { app.move_selection(-1) }
-  if ui.is_pressed(:down) or is_typed('s') { app.move_selection(1) }
-  if ui.is_pressed(:page_up) { app.move_selection(-rows_per_page) }
-  if ui.is_pressed(:page_down) { app.move_selection(rows_per_page) }
-  if ui.is_pressed(:tab) { app.jump_selection() }
-  if ui.is_pressed(:enter) or is_typed(' ') { app.go_to_selection() }
-  if ui.is_pressed(:escape) or is_typed('l') { app.close_list() }
-}
 
 fn list_screen(app: App, listing: Listing) {
   ui.row(() => {

@@ -5,6 +5,8 @@ import ./differences { Feature }
 import ./figure { Figure }
 import ./game { Game, max_stars }
 
+pub const quit_question = "Press q again to quit. Your progress won't be saved."
+
 pub fn stars_text(stars: Int) -> Text { "★".repeat(stars) + "☆".repeat(max_stars - stars) }
 
 pub fn matched_text(game: Game) -> Text { "It matches! {stars_text(game.stars())}" }
@@ -36,7 +38,6 @@ pub fn notice_text(notice: Notice) -> Text {
     :hinted(:move(_)) => "Hint: press Space here."
     :hinted(:compare(feature)) => "Hint: no move will help. Compare {feature_topic(feature)}."
     :wrong_call => "No, this one can be done."
-    :confirm_quit => "Press q again to quit. Your progress won't be saved."
   }
 }
 

@@ -5,6 +5,7 @@ import ./app { App }
 import ./board
 import ./game { Game }
 import ./help_page
+import ./keys
 import ./messages { stars_text }
 
 part list_view
@@ -13,6 +14,7 @@ part list_view
 const panel_columns = board.columns + 2
 const panel_rows = board.rows + 2
 const panel_gap = 2
+const message_rows = 2
 const screen_columns = 2 * panel_columns + panel_gap
 const screen_rows = panel_rows + 8
 
@@ -26,13 +28,13 @@ const success = Style { color: :green, bold: true }
 // called before quitting, and returns whether it worked.
 pub fn show(edit app: App, save: fn(App) -> Bool = never_saves) {
   ui.with_size((columns, rows) => {
-    if is_typed('q') and app.request_quit(is_saved: save(app)) { ui.quit() }
+    if ui.is_pressed(:char('q')) and app.request_quit(is_saved: save(app)) { ui.quit() }
     if columns < screen_columns or rows < screen_rows {
       quit_question(app)
       save_warning(app)
       ui.text("Make the terminal at least {screen_columns} by {screen_rows}, or press q to quit.")
     } else {
-      handle_keys(edit app)
+      keys.handle_commands(edit app)
       margin = ((columns - screen_columns) / 2, (rows - screen_rows) / 2)
       ui.column(padding: margin, () => page(app))
     }
@@ -46,50 +48,30 @@ fn page(app: App) {
   if app.listing is some(listing) { list_screen(app, listing) } else { screen(app) }
 }
 
-fn is_typed(char: Char) -> Bool { ui.is_pressed(:char(char)) }
-
-fn handle_keys(edit app: App) {
-  if is_typed('?') { app.toggle_help() }
-  if app.is_showing_help {
-    if ui.is_pressed(:escape) or ui.is_pressed(:enter) or is_typed(' ') { app.toggle_help() }
-    return
-  }
-
-  if app.listing is not none { return handle_list_keys(edit app) }
-
-  if is_typed('l') { app.open_list() }
-  if is_typed('n') { app.turn(1) }
-  if is_typed('p') { app.turn(-1) }
-  if is_typed('r') { app.start_over() }
-  if app.game.is_over() { return }
-
-  if ui.is_pressed(:up) or is_typed('w') { app.move_cursor(0, -1) }
-  if ui.is_pressed(:left) or is_typed('a') { app.move_cursor(-1, 0) }
-  if ui.is_pressed(:down) or is_typed('s') { app.move_cursor(0, 1) }
-  if ui.is_pressed(:right) or is_typed('d') { app.move_cursor(1, 0) }
-  if ui.is_pressed(:tab) { app.jump() }
-  if ui.is_pressed(:enter) or is_typed(' ') { app.lift_or_place() }
-  if is_typed('f') { app.finish() }
-  if ui.is_pressed(:backspace) or is_typed('u') { app.undo() }
-  if is_typed('h') { app.hint() }
-  if is_typed('!') { app.call_out() }
-}
-
 fn screen(app: App) {
   heading(app)
   ui.label(app.tip())
   ui.row(gap: panel_gap, () => boards(app))
   legend()
   with_save_warning(app, () => status(app.game))
-  ui.column(height: :fixed(2), () => message(app))
-  key_rows(app.game)
 
-  // The result of a puzzle that's over takes the notice's place, but its keys leave a row free.
-  if app.game.is_over() { quit_question(app) }
+  // The result of a puzzle that's over fills the message's rows, but its keys leave a row free.
+  if app.game.is_over() {
+    ui.column(height: :fixed(message_rows), () => outcome(app.game))
+    keys_after_play()
+    quit_question(app)
+  } else {
+    ui.column(height: :fixed(message_rows), () => {
+      notice(app)
+      quit_question(app)
+    })
+
+    keys_during_play(app.game)
+  }
 }
 
 fn quit_question(app: App) {
-  if app.is_asking_to_quit() { ui.text(messages.notice_text(:confirm_quit), style: bold) }
+  if app.is_asking_to_quit { ui.text(messages.quit_question, style: bold) }
 }
 
 fn save_warning(app: App) {
@@ -163,30 +145,33 @@ fn status(game: Game) {
   ui.label("Hand: {hand}    Moves: {game.move_count()}    Left to fill: {game.left_to_fill()}")
 }
 
-fn message(app: App) {
-  (clay, target) = (app.game.clay(), app.game.puzzle.target.figure)
-  if app.game.called_out is some(feature) {
+fn outcome(game: Game) {
+  if game.called_out is some(feature) {
+    target = game.puzzle.target.figure
     ui.label(messages.called_out_text(feature, target), style: success)
-    ui.label(messages.counts_text(feature, clay.figure, target))
-  } else if app.game.is_matched() {
-    ui.label(messages.matched_text(app.game), style: success)
-    ui.label(messages.score_text(app.game))
-  } else if app.notice is some(notice) {
-    ui.text(messages.notice_text(notice), style: if notice is :refused(_) { warning } else { bold })
+    ui.label(messages.counts_text(feature, game.clay().figure, target))
+  } else {
+    ui.label(messages.matched_text(game), style: success)
+    ui.label(messages.score_text(game))
   }
 }
 
-fn key_rows(game: Game) {
-  if game.is_over() {
-    return key_row([
-      ("n", "next puzzle"),
-      ("p", "previous"),
-      ("r", "play again"),
-      ("l", "list"),
-      ("q", "quit"),
-    ])
-  }
+fn notice(app: App) {
+  said = app.notice else return
+  ui.text(messages.notice_text(said), style: if said is :refused(_) { warning } else { bold })
+}
 
+fn keys_after_play() {
+  key_row([
+    ("n", "next puzzle"),
+    ("p", "previous"),
+    ("r", "play again"),
+    ("l", "list"),
+    ("q", "quit"),
+  ])
+}
+
+fn keys_during_play(game: Game) {
   verb = if game.clay().is_holding { "place" } else { "lift " }
   key_row([
     ("Arrows", "move"),
@@ -206,9 +191,9 @@ fn key_rows(game: Game) {
   ])
 }
 
-fn key_row(keys: [(Str, Str)]) {
+fn key_row(entries: [(Str, Str)]) {
   var runs = List<Run>()
-  for (key, action) in keys {
+  for (key, action) in entries {
     if not runs.is_empty() { runs.push(Run { text: "   ", style: dim }) }
     runs.push(Run { text: key, style: bold })
     runs.push(Run { text: " {action}", style: dim })

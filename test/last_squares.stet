@@ -21,8 +21,8 @@ fn save_long_attempt() {
   }
 
   for _ in 0..2 {
-    app.jump()
-    app.lift_or_place()
+    app.perform(:jump)
+    app.perform(:lift_or_place)
   }
 
   var folder = SaveFolder.open("kept")

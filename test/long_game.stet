@@ -11,10 +11,10 @@ fn save_long_game() {
     if app.game.puzzle.route() is some(route) {
       for square in reverse route.steps { app.game.move(square) }
     } else {
-      app.call_out()
+      app.perform(:call_out)
     }
 
-    app.turn(1)
+    app.perform(:next_puzzle)
   }
 
   var folder = SaveFolder.open("kept")

@@ -56,7 +56,7 @@ test "the squares that are marked are exactly those that Space moves" (keys: Lis
   tiles = look(edit app, text).board(:work)
   for square in squares {
     var tried = App { ..app, cursor: square }
-    if not app.game.is_over() { tried.lift_or_place() }
+    if not app.game.is_over() { tried.perform(:lift_or_place) }
     has_moved = tried.game.clay() != app.game.clay()
     expect (tiles[square.index()].text is "::" | "[]") == has_moved
   }
