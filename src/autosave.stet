@@ -1,8 +1,13 @@
 // Saves the game during play. One task does all the writing, so saves are never out of order, and a
 // slow disk doesn't hold up the screen.
 import tasks
+import terminal
+import extra/term_ui as ui
 import ./app { App }
+import ./errors
+import ./full_screen
 import ./save_folder { SaveFolder }
+import ./view
 
 // Keys that come faster than this are saved together.
 const pause_between_saves = 100ms
@@ -14,11 +19,11 @@ const has_offer = tasks.Notify.new()
 const has_outcome = tasks.Notify.new()
 
 // This wakes when saving stops working, or works again.
-pub const has_news = tasks.Notify.new()
+const has_news = tasks.Notify.new()
 
-pub shared port Saves = Tray { offer, offer_again, begin, finish, is_idle, has_failed }
+shared port Saves = Tray { offer, offer_again, begin, finish, is_idle, has_failed }
 
-pub data Tray { waiting: App? = none, is_writing: Bool = false, did_last_fail: Bool = false }
+data Tray { waiting: App? = none, is_writing: Bool = false, did_last_fail: Bool = false }
 
 fn Tray.offer(edit self, take app: App) {
   @waiting = app
@@ -46,13 +51,13 @@ fn Tray.is_idle(self) -> Bool { @waiting is none and not @is_writing }
 fn Tray.has_failed(self) -> Bool { @did_last_fail }
 
 // Returns whether it worked.
-pub fn save_now(app: App) -> Bool {
+fn save_now(app: App) -> Bool {
   Saves.offer(app)
   has_outcome.wait_until(() => Saves.is_idle()) and not Saves.has_failed()
 }
 
 // Saves the latest game that's been offered, again and again, until it's canceled.
-pub fn keep_saving(edit folder: SaveFolder) {
+fn keep_saving(edit folder: SaveFolder) {
   while has_offer.wait_for_item(() => Saves.begin()) is :ok(app) {
     var has_failed = false
     folder.save(app) catch _ { has_failed = true }
@@ -63,4 +68,26 @@ pub fn keep_saving(edit folder: SaveFolder) {
       Saves.offer_again(app)
     }
   }
+}
+
+fn show_and_offer(edit app: App, edit provider: ui.ViewProvider) {
+  app.has_save_failed = Saves.has_failed()
+  view.show(edit app, edit provider, save: latest => save_now(latest))
+  Saves.offer(app)
+}
+
+// Plays the game with the task that saves beside it, and saves once more at the end.
+pub fn run_and_save(screen: terminal.Screen, edit app: App, edit folder: SaveFolder) -> ui.Ending {
+  ending = with Saves = Tray {} {
+    tasks.cancel_when_with(
+      edit folder,
+      () => full_screen.run_view(screen, edit app, has_news, (edit draft, edit provider) => {
+        show_and_offer(edit draft, edit provider)
+      }),
+      lent => keep_saving(edit lent),
+    )
+  }
+
+  as_cleanup(() => folder.save(app)) catch e { errors.report_unsaved(e) }
+  ending
 }

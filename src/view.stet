@@ -1,4 +1,4 @@
-// What the screen shows, and what each key does.
+// The layout of the screen.
 import extra/term_ui as ui
 import extra/tui { Frame, Run, Style }
 import ./app { App }
@@ -24,24 +24,26 @@ const gold = Style { color: :yellow }
 const warning = Style { color: :red, bold: true }
 const success = Style { color: :green, bold: true }
 
-// This runs again after every key, so the state only changes inside a handler. `save` is
-// called before quitting, and returns whether it worked.
-pub fn show(edit app: App, save: fn(App) -> Bool = never_saves) {
-  ui.with_size((columns, rows) => {
-    if ui.is_pressed(:char('q')) and app.request_quit(is_saved: save(app)) { ui.quit() }
-    if columns < screen_columns or rows < screen_rows {
-      quit_question(app)
-      save_warning(app)
-      ui.text("Make the terminal at least {screen_columns} by {screen_rows}, or press q to quit.")
-    } else {
+// This runs again after every key, so the state only changes inside a handler. `save` is called
+// before the program quits or is suspended, and returns whether it worked.
+pub fn show(edit app: App, edit provider: ui.ViewProvider, save: fn(App) -> Bool) {
+  with ui.View = edit provider {
+    ui.with_size((columns, rows) => {
+      keys.handle_leaving(edit app, save)
+      if columns < screen_columns or rows < screen_rows { return too_small(app) }
+
       keys.handle_commands(edit app)
       margin = ((columns - screen_columns) / 2, (rows - screen_rows) / 2)
       ui.column(padding: margin, () => page(app))
-    }
-  })
+    })
+  }
 }
 
-pub fn never_saves(_app: App) -> Bool { false }
+fn too_small(app: App) {
+  quit_question(app)
+  save_warning(app)
+  ui.text("Make the terminal at least {screen_columns} by {screen_rows}, or press q to quit.")
+}
 
 fn page(app: App) {
   if app.is_showing_help { return help(app) }
