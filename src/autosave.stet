@@ -21,9 +21,10 @@ const has_outcome = tasks.Notify.new()
 // This wakes when saving stops working, or works again.
 const has_news = tasks.Notify.new()
 
-shared port Saves = Tray { offer, offer_again, begin, finish, is_idle, has_failed }
+shared port Saves = Tray { offer, offer_again, begin, finish, status }
 
-data Tray { waiting: App? = none, is_writing: Bool = false, did_last_fail: Bool = false }
+data Tray { waiting: App? = none, is_writing: Bool = false, has_save_failed: Bool = false }
+data Status { is_idle: Bool, has_save_failed: Bool }
 
 fn Tray.offer(edit self, take app: App) {
   @waiting = app
@@ -40,38 +41,39 @@ fn Tray.begin(edit self) -> App? {
   @waiting.take()
 }
 
-fn Tray.finish(edit self, has_failed: Bool) {
-  if has_failed != @did_last_fail { has_news.wake_all() }
-  (@is_writing, @did_last_fail) = (false, has_failed)
+fn Tray.finish(edit self, has_save_failed: Bool) {
+  if has_save_failed != @has_save_failed { has_news.wake_all() }
+  (@is_writing, @has_save_failed) = (false, has_save_failed)
   has_outcome.wake_all()
 }
 
-fn Tray.is_idle(self) -> Bool { @waiting is none and not @is_writing }
-
-fn Tray.has_failed(self) -> Bool { @did_last_fail }
+fn Tray.status(self) -> Status {
+  Status { is_idle: @waiting is none and not @is_writing, has_save_failed: @has_save_failed }
+}
 
 // Returns whether it worked.
 fn save_now(app: App) -> Bool {
   Saves.offer(app)
-  has_outcome.wait_until(() => Saves.is_idle()) and not Saves.has_failed()
+  has_outcome.wait_until(() => Saves.status().is_idle) and not Saves.status().has_save_failed
 }
 
 // Saves the latest game that's been offered, again and again, until it's canceled.
 fn keep_saving(edit folder: SaveFolder) {
   while has_offer.wait_for_item(() => Saves.begin()) is :ok(app) {
-    var has_failed = false
-    folder.save(app) catch _ { has_failed = true }
-    Saves.finish(has_failed)
+    var has_save_failed = false
+    folder.save(app) catch _ { has_save_failed = true }
+    Saves.finish(has_save_failed)
     _ = tasks.sleep(pause_between_saves)
-    if has_failed {
-      _ = has_offer.wait_until(pause_before_retry, () => not Saves.is_idle())
+    if has_save_failed {
+      _ = has_offer.wait_until(pause_before_retry, () => not Saves.status().is_idle)
       Saves.offer_again(app)
     }
   }
 }
 
+// One pass of the view, which shows how saving is going and offers the game as it then stands.
 fn show_and_offer(edit app: App, edit provider: ui.ViewProvider) {
-  app.has_save_failed = Saves.has_failed()
+  app.has_save_failed = Saves.status().has_save_failed
   view.show(edit app, edit provider, save: latest => save_now(latest))
   Saves.offer(app)
 }
