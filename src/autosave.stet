@@ -74,7 +74,7 @@ fn keep_saving(edit folder: SaveFolder) {
 // One pass of the view, which shows how saving is going and offers the game as it then stands.
 fn show_and_offer(edit app: App, edit provider: ui.ViewProvider) {
   app.has_save_failed = Saves.status().has_save_failed
-  view.show(edit app, edit provider, save: latest => save_now(latest))
+  view.show_saved(edit app, edit provider, save: latest => save_now(latest))
   Saves.offer(app)
 }
 

@@ -61,13 +61,16 @@ pub fn handle_commands(edit app: App) {
   if pressed_command(app) is some(command) { app.perform(command) }
 }
 
-// Handles q and Ctrl-Z, which work on any screen. `save` returns whether it worked.
-pub fn handle_leaving(edit app: App, save: fn(App) -> Bool) {
-  // Ctrl-Z stops the task that saves too, perhaps for good. The key goes on to suspend the program.
+// q works on any screen. `save` returns whether it worked.
+pub fn handle_quit(edit app: App, save: fn(App) -> Bool) {
+  if ui.is_pressed(:char('q')) and app.request_quit(is_saved: save(app)) { ui.quit() }
+}
+
+// Ctrl-Z stops the task that saves too, perhaps for good. So this saves before the key goes on to
+// suspend the program. Seeing every key takes time, so a game with no saving does without this.
+pub fn handle_suspend(app: App, save: fn(App) -> Bool) {
   ui.intercept_keys(event => {
     if event is :key(:char('z'), :ctrl) { _ = save(app) }
     false
   })
-
-  if ui.is_pressed(:char('q')) and app.request_quit(is_saved: save(app)) { ui.quit() }
 }

@@ -42,11 +42,7 @@ fn play_saved(options: Options) -> u8 {
 
 fn play_unsaved(options: Options) -> u8 {
   var app = options.applied_to(none)
-  full_screen.take_over(screen => {
-    full_screen.run_view(screen, edit app, show: (edit draft, edit provider) => {
-      view.show(edit draft, edit provider, save: _ => false)
-    })
-  })
+  full_screen.take_over(screen => full_screen.run_view(screen, edit app, show: view.show_unsaved))
 }
 
 fn carry_out(options: Options) -> u8 {

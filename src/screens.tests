@@ -39,7 +39,7 @@ pub fn drawn_app(drawing: Str, moves: Str = "") -> App { App { game: drawn_game(
 pub fn look(edit app: App, keys: Str = "", size: (Int, Int) = smallest) -> Screen {
   var session = ui.Session.new(size)
   session.send_keys(keys)
-  frame = session.render((edit provider) => view.show(edit app, edit provider, save: _ => false))
+  frame = session.render((edit provider) => view.show_unsaved(edit app, edit provider))
   Screen {
     text: frame.text(),
     lines: frame.text().lines().map(line => copy line),

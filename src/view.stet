@@ -24,19 +24,28 @@ const gold = Style { color: :yellow }
 const warning = Style { color: :red, bold: true }
 const success = Style { color: :green, bold: true }
 
-// This runs again after every key, so the state only changes inside a handler. `save` is called
-// before the program quits or is suspended, and returns whether it worked.
-pub fn show(edit app: App, edit provider: ui.ViewProvider, save: fn(App) -> Bool) {
-  with ui.View = edit provider {
-    ui.with_size((columns, rows) => {
-      keys.handle_leaving(edit app, save)
-      if columns < screen_columns or rows < screen_rows { return too_small(app) }
+pub fn show_unsaved(edit app: App, edit provider: ui.ViewProvider) {
+  with ui.View = edit provider { show(edit app, save: _ => false) }
+}
 
-      keys.handle_commands(edit app)
-      margin = ((columns - screen_columns) / 2, (rows - screen_rows) / 2)
-      ui.column(padding: margin, () => page(app))
-    })
+// `save` is called before the program quits or is suspended, and returns whether it worked.
+pub fn show_saved(edit app: App, edit provider: ui.ViewProvider, save: fn(App) -> Bool) {
+  with ui.View = edit provider {
+    keys.handle_suspend(app, save)
+    show(edit app, save)
   }
+}
+
+// This runs again after every key, so the state only changes inside a handler.
+fn show(edit app: App, save: fn(App) -> Bool) {
+  ui.with_size((columns, rows) => {
+    keys.handle_quit(edit app, save)
+    if columns < screen_columns or rows < screen_rows { return too_small(app) }
+
+    keys.handle_commands(edit app)
+    margin = ((columns - screen_columns) / 2, (rows - screen_rows) / 2)
+    ui.column(padding: margin, () => page(app))
+  })
 }
 
 fn too_small(app: App) {
