@@ -43,7 +43,8 @@ The screen:
 - Going to a different puzzle centers the cursor. Choosing the one that I'm on leaves it, and so does
   another `--seed` on a drawn puzzle.
 - The list has the drawn puzzles, each kneaded one of this series that I've opened, and the lowest that
-  I haven't. A row that's too long takes a second line. Help that's opened from the list goes back to it.
+  I haven't. Listing one doesn't open it. A row that's too long takes a second line. Tab wraps round,
+  and stays put if there's no star to win. Help that's opened from the list goes back to the list.
 
 Quitting and saving:
 - q's question is asked on any screen, for progress in any series, and the message that it replaces
@@ -51,8 +52,10 @@ Quitting and saving:
   and so does a retried save that works.
 - The saved file counts as changed by its contents alone, so putting back what this copy last read or
   wrote there lets it save again. A change or a removal is noticed at the next save, and not while I'm idle.
+- A game that's been saved isn't written again while I'm idle.
 - If the program ends with my game unsaved, one line says why. Its status is the usual one.
 - Passing messages, the help page and the list don't reopen when I resume.
 - A folder's name that ends in `/.` means the same folder as it does without that.
 - `--series` goes with `--save` alone. It makes a missing folder and refuses a bad one, a busy one or a
-  damaged game, just as a start does. With no saved game it prints nothing. Its numbers have no commas.
+  damaged game, just as a start does. It needs no terminal, and with no saved game it prints nothing.
+  Its numbers have no commas.
